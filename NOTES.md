@@ -1,0 +1,18 @@
+# Notes
+
+## Open questions
+SPEC.md is a short brief, so these were decided without the owner.
+
+- **How many bytes are "a few"?** Taken as 4 in each direction. A module also notes the 17-byte header as it goes by, but doesn't hold it up.
+- **What is a sample?** Taken as a signed 24-bit number, with 1 to 16 hydrophones in a module.
+- **How does a module know that a sample is current?** Taken that the modules and the vessel share a sample clock, whose ticks don't repeat. Distributing that clock isn't part of this package.
+- **Is there a terminator at the tail?** Taken that there's none, so a cable that's already broken when it's discovered looks like a shorter cable.
+
+## Rules that must always hold
+1. A module writes only its own window and the shared bookkeeping fields, whatever bytes it's sent.
+2. No two modules are given the same bytes of a frame.
+3. A missing module's samples are marked absent, and are never filled with old values.
+4. A sample is never taken from a damaged frame, or credited to the wrong module.
+5. After a single clean break, the report names the last reachable module exactly.
+6. A damaged frame is counted against the section that damaged it, and no other.
+7. A module holds at most 4 bytes of a passing frame, however long the frame is.

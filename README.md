@@ -1,0 +1,2 @@
+# chainbus
+A daisy-chain bus for the hydrophone modules in a towed cable. SPEC.md describes it.
