@@ -1,0 +1,142 @@
+// The frame's format. Numbers are little-endian.
+//
+//   offset  size
+//        0     2  hops: how many modules the frame has reached. Each adds one, and that's its position
+//        2     2  reach: the position of the module that is to turn the frame around
+//        4     1  kind: 1 for a probe, 2 to assign a window, 3 to collect samples
+//        5     4  the id of the layout that the controller is using
+//        9     8  a probe's sequence number, an assignment, or the tick to collect
+//       17    14  the status of the module that turned the frame around
+//       31     …  the windows, if the frame collects samples
+//      end     4  CRC-32C of all that's before it
+//
+// The hops, the status and the checksum are the shared bookkeeping fields. There's no length field,
+// since the line itself signals where a frame ends.
+import crc
+
+pub const hops_size = 2
+pub const header_size = 17
+pub const status_size = 14
+pub const body_start = header_size + status_size
+pub const checksum_size = 4
+
+// A probe has to be able to reach one position past the tail, in 16 bits.
+pub const max_modules = 0xfffe
+pub const max_channels = 16
+
+// Modules are numbered from 1, starting at the vessel.
+pub type Position = Int where 1 <= it <= max_modules
+pub type Channels = Int where 1 <= it <= max_channels
+pub type Offset = Int where 0 <= it < 1 << 24
+
+// What a module is, wherever it's plugged in.
+pub data Identity { serial: u32, channels: Channels }
+
+pub type Command = probe(u64) | assign(Identity, Offset) | collect(u64)
+
+pub data Header { reach: u16, layout: u32, command: Command }
+
+// The counters are of frames that arrived damaged since the module was powered up. They wrap.
+pub data Status { identity: Identity, has_window: Bool, outbound_errors: u32, return_errors: u32 }
+
+// A frame is `flagged` if it was damaged, but a module nearer to the damage has already counted it.
+pub type Verdict = intact | flagged | damaged
+
+// A module flags a frame by flipping these bits of its checksum. Their number is even, so no odd
+// number of further bit errors can make a flagged frame look intact.
+pub const flag_bits: u32 = 0x5a3c_96e1
+
+pub fn judge(computed: u32, received: u32) -> Verdict {
+  match computed ^ received {
+    0 => :intact
+    frame.flag_bits => :flagged
+    else => :damaged
+  }
+}
+
+// Judges a whole frame.
+pub fn verdict(bytes: [u8]) -> Verdict {
+  if bytes.size <= checksum_size { return :damaged }
+  end = bytes.size - checksum_size
+  judge(crc.crc32c(0, bytes[..end]), bytes.load_le32(end))
+}
+
+// Returns a frame as it leaves the vessel, with its status and all of its windows zeroed.
+pub fn blank(header: Header, body_size: Size) -> List<u8> {
+  end = body_start + body_size
+  var bytes = List.filled(end + checksum_size, u8(0))
+  bytes[..header_size].copy_from(header.encode())
+  bytes.store_le32(end, crc.crc32c(0, bytes[..end]))
+  bytes
+}
+
+pub fn hops(bytes: [u8]) -> u16 {
+  require bytes.size >= 2
+
+  bytes.load_le16(0)
+}
+
+pub fn reach(bytes: [u8]) -> u16 {
+  require bytes.size >= 4
+
+  bytes.load_le16(2)
+}
+
+pub fn Header.encode(self) -> [u8; header_size] {
+  var bytes = [u8(0); header_size]
+  bytes.store_le16(2, @reach)
+  bytes.store_le32(5, @layout)
+  match @command {
+    :probe(sequence) => {
+      bytes[4] = 1
+      bytes.store_le64(9, sequence)
+    }
+    :assign(identity, offset) => {
+      bytes[4] = 2
+      bytes.store_le32(9, identity.serial)
+      bytes.store_le32(13, u32(offset * 256 + identity.channels))
+    }
+    :collect(tick) => {
+      bytes[4] = 3
+      bytes.store_le64(9, tick)
+    }
+  }
+
+  bytes
+}
+
+pub fn Header.decode(bytes: [u8; header_size]) -> Header? {
+  command: Command = match bytes[4] {
+    1 => :probe(bytes.load_le64(9))
+    2 => {
+      identity = Identity { serial: bytes.load_le32(9), channels: try Channels.of(bytes[13]) }
+      :assign(identity, bytes.load_le32(13) >> 8)
+    }
+    3 => :collect(bytes.load_le64(9))
+    else => return none
+  }
+
+  Header { reach: reach(bytes), layout: bytes.load_le32(5), command }
+}
+
+pub fn Status.encode(self) -> [u8; status_size] {
+  var bytes = [u8(0); status_size]
+  bytes.store_le32(0, @identity.serial)
+  bytes[4] = u8(@identity.channels)
+  bytes[5] = if @has_window { 1 } else { 0 }
+  bytes.store_le32(6, @outbound_errors)
+  bytes.store_le32(10, @return_errors)
+  bytes
+}
+
+// Returns none if no module has filled the field in.
+pub fn Status.decode(bytes: [u8]) -> Status? {
+  require bytes.size == status_size
+
+  Status {
+    identity: Identity { serial: bytes.load_le32(0), channels: try Channels.of(bytes[4]) },
+    has_window: bytes[5] == 1,
+    outbound_errors: bytes.load_le32(6),
+    return_errors: bytes.load_le32(10),
+  }
+}
