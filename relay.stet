@@ -1,0 +1,69 @@
+// One direction of a module's cut-through path: a delay line that checks each frame as it passes.
+//
+// The delay is as long as a checksum. So when the line signals the end of a frame, the bytes that
+// are still held are its checksum, and there's time to replace them.
+import crc
+import ./frame { Verdict }
+
+pub const max_held = frame.checksum_size
+
+pub type Relay {
+  bytes: [u8; max_held] = [0; max_held],
+  held_size: Size = 0,
+  // How many bytes of this frame have been passed on, and their checksum as they arrived.
+  pub readonly sent: Size = 0,
+  pub readonly checksum: u32 = 0,
+  // How many frames have arrived damaged without being flagged. It wraps.
+  pub readonly errors: u32 = 0,
+} where held_size <= max_held
+
+pub fn Relay.new() -> Relay { Relay {} }
+
+// The bytes that have come in and not yet gone out.
+pub fn Relay.held(self) -> [u8] { @bytes[..@held_size] }
+
+// Takes the next bytes of a frame, puts those that are due out in `output`, and returns how many.
+pub fn Relay.shift(edit self, input: [u8], edit output: [u8]) -> Size {
+  require output.size >= input.size
+
+  waiting = @held_size
+  count = max(waiting + input.size - max_held, 0)
+  if input.size >= max_held {
+    kept = input.size - max_held
+    output[..waiting].copy_from(@bytes[..waiting])
+    output[waiting..count].copy_from(input[..kept])
+    @bytes.copy_from(input[kept..])
+  } else {
+    var joined = [u8(0); 2 * max_held]
+    joined[..max_held].copy_from(@bytes)
+    joined[waiting..waiting + input.size].copy_from(input)
+    output[..count].copy_from(joined[..count])
+    @bytes.copy_from(joined[count..count + max_held])
+  }
+
+  @held_size = waiting + input.size - count
+  @sent += count
+  @checksum = crc.crc32c(@checksum, output[..count])
+  count
+}
+
+// Judges the frame, supposing that it ends here.
+pub fn Relay.verdict(self) -> Verdict {
+  if @sent == 0 { :damaged } else { frame.judge(@checksum, @bytes.load_le32(0)) }
+}
+
+// Ends the frame, puts its last bytes in `output`, and returns how many. `outgoing` is the checksum
+// of what was really sent on. A scrap too short for any of it to have left is dropped.
+pub fn Relay.close(edit self, outgoing: u32, edit output: [u8]) -> Size {
+  require output.size >= max_held
+
+  if @held_size == 0 { return 0 }
+  verdict = @verdict()
+  has_begun = @sent > 0
+  self = Relay { errors: if verdict is :damaged { @errors +% 1 } else { @errors } }
+  if not has_begun { return 0 }
+
+  // A fresh checksum alone would make a damaged frame look good.
+  output.store_le32(0, if verdict is :intact { outgoing } else { outgoing ^ frame.flag_bits })
+  max_held
+}
