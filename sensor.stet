@@ -1,0 +1,119 @@
+// The firmware of one hydrophone module. It has a fixed size, and uses no heap and no ports.
+//
+// Frames travel outbound from the vessel, are turned around, and return through the same modules.
+// Feed a module bytes as they arrive, one at a time or in bursts, and tell it when a frame ends.
+import crc
+import ./frame { Identity, Status, header_size, status_size }
+import ./relay { Relay, max_held }
+
+// Where an outbound frame goes: toward the tail, or back to the vessel. It's `undecided` until the
+// frame's first byte leaves, and doesn't change after that.
+pub type Route = undecided | onward | back
+
+// How many bytes a call put in its output, and where to send them.
+pub data Sent { size: Size, route: Route }
+
+// What a module knows about the outbound frame that's passing.
+type Passage {
+  header: [u8; header_size] = [0; header_size],
+  route: Route = :undecided,
+  // This is a snapshot, so that a counter can't change when half of it has been sent.
+  status: [u8; status_size] = [0; status_size],
+  // The checksum of the bytes that have left, as they left.
+  checksum: u32 = 0,
+}
+
+pub type Module {
+  pub readonly identity: Identity,
+  has_carrier: Bool = false,
+  outbound: Relay = Relay.new(),
+  returning: Relay = Relay.new(),
+  passage: Passage = Passage {},
+}
+
+// Returns a module that has just been powered up.
+pub fn Module.new(identity: Identity) -> Module { Module { identity } }
+
+// Says whether the next module toward the tail can be sensed. If not, this one turns frames around.
+pub fn Module.set_carrier(edit self, has_carrier: Bool) { @has_carrier = has_carrier }
+
+// Takes the next bytes of an outbound frame, and puts the bytes to send in `output`.
+pub fn Module.pass(edit self, input: [u8], edit output: [u8]) -> Sent {
+  require output.size >= input.size
+
+  start = @outbound.sent
+  received = start + @outbound.held().size
+  if received < header_size { @read_header(received, input) }
+
+  size = @outbound.shift(input, edit output)
+  @write_fields(start, edit output[..size])
+  @passage.checksum = crc.crc32c(@passage.checksum, output[..size])
+  Sent { size, route: @passage.route }
+}
+
+// Ends the outbound frame, and puts its last bytes in `output`, which needs room for four.
+pub fn Module.end(edit self, edit output: [u8]) -> Sent {
+  require output.size >= max_held
+
+  sent = Sent { size: @outbound.close(@passage.checksum, edit output), route: @passage.route }
+  @passage = Passage {}
+  sent
+}
+
+// Takes the next bytes of a returning frame, puts the bytes to send to the vessel in `output`, and
+// returns how many. A frame that this module turned around itself doesn't come through here.
+pub fn Module.pass_back(edit self, input: [u8], edit output: [u8]) -> Size {
+  require output.size >= input.size
+
+  @returning.shift(input, edit output)
+}
+
+// Ends the returning frame, puts its last bytes in `output`, and returns how many.
+pub fn Module.end_back(edit self, edit output: [u8]) -> Size {
+  require output.size >= max_held
+
+  @returning.close(@returning.checksum, edit output)
+}
+
+// Notes the part of the header that `input` has, and makes each decision as soon as it can be made.
+fn Module.read_header(edit self, received: Size, input: [u8]) {
+  require received < header_size
+
+  end = min(received + input.size, header_size)
+  @passage.header[received..end].copy_from(input[..end - received])
+  if received <= max_held < end {
+    goes_on = @has_carrier and @passage.position() < frame.reach(@passage.header)
+    @passage.route = if goes_on { :onward } else { :back }
+  }
+
+  if end == header_size and @passage.route is :back { @passage.status = @status().encode() }
+}
+
+fn Passage.position(self) -> Int { Int(frame.hops(@header)) + 1 }
+
+fn Module.status(self) -> Status {
+  Status {
+    identity: @identity,
+    has_window: false,
+    outbound_errors: @outbound.errors,
+    return_errors: @returning.errors,
+  }
+}
+
+// Writes this module's fields into `chunk`, which begins `start` bytes into the frame.
+fn Module.write_fields(self, start: Size, edit chunk: [u8]) {
+  // Only a damaged frame has a count of hops that can wrap.
+  overlay(edit chunk, start, u16.wrap(@passage.position()).le_bytes(), 0)
+  if @passage.route is :back { overlay(edit chunk, start, @passage.status, header_size) }
+}
+
+// Copies as much of a field as falls in a chunk, given where in the frame each of them starts.
+inline fn overlay(edit chunk: [u8], chunk_start: Size, field: [u8], field_start: Size) {
+  from = max(chunk_start, field_start)
+  to = min(chunk_start + chunk.size, field_start + field.size)
+  if from < to {
+    chunk[from - chunk_start..to - chunk_start].copy_from(
+      field[from - field_start..to - field_start]
+    )
+  }
+}
