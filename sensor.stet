@@ -3,8 +3,9 @@
 // Frames travel outbound from the vessel, are turned around, and return through the same modules.
 // Feed a module bytes as they arrive, one at a time or in bursts, and tell it when a frame ends.
 import crc
-import ./frame { Identity, Status, header_size, status_size }
+import ./frame { Header, Identity, Offset, Status, body_start, header_size, status_size }
 import ./relay { Relay, max_held }
+import ./window { Sample }
 
 // Where an outbound frame goes: toward the tail, or back to the vessel. It's `undecided` until the
 // frame's first byte leaves, and doesn't change after that.
@@ -13,12 +14,22 @@ pub type Route = undecided | onward | back
 // How many bytes a call put in its output, and where to send them.
 pub data Sent { size: Size, route: Route }
 
+// A window is only good in the layout, and at the position, for which it was given.
+data Assignment { layout: u32, position: Int, offset: Offset }
+
+// The samples of one tick, ready to go in a window.
+data Latched { tick: u64, bytes: [u8; window.max_size] }
+
 // What a module knows about the outbound frame that's passing.
 type Passage {
   header: [u8; header_size] = [0; header_size],
   route: Route = :undecided,
   // This is a snapshot, so that a counter can't change when half of it has been sent.
   status: [u8; status_size] = [0; status_size],
+  // The samples are moved here, so that the next tick's can't tear a window that's half written.
+  samples: Latched? = none,
+  // An assignment only takes effect once the frame's checksum has been seen.
+  offered: Assignment? = none,
   // The checksum of the bytes that have left, as they left.
   checksum: u32 = 0,
 }
@@ -26,6 +37,8 @@ type Passage {
 pub type Module {
   pub readonly identity: Identity,
   has_carrier: Bool = false,
+  assignment: Assignment? = none,
+  latched: Latched? = none,
   outbound: Relay = Relay.new(),
   returning: Relay = Relay.new(),
   passage: Passage = Passage {},
@@ -36,6 +49,14 @@ pub fn Module.new(identity: Identity) -> Module { Module { identity } }
 
 // Says whether the next module toward the tail can be sensed. If not, this one turns frames around.
 pub fn Module.set_carrier(edit self, has_carrier: Bool) { @has_carrier = has_carrier }
+
+// Gives the module one sample for each of its channels. They're sent at most once, and only in a
+// frame that asks for this tick.
+pub fn Module.latch(edit self, tick: u64, samples: [Sample]) {
+  require samples.size == @identity.channels
+
+  @latched = Latched { tick, bytes: window.encode(samples) }
+}
 
 // Takes the next bytes of an outbound frame, and puts the bytes to send in `output`.
 pub fn Module.pass(edit self, input: [u8], edit output: [u8]) -> Sent {
@@ -55,6 +76,7 @@ pub fn Module.pass(edit self, input: [u8], edit output: [u8]) -> Sent {
 pub fn Module.end(edit self, edit output: [u8]) -> Sent {
   require output.size >= max_held
 
+  if @passage.offered is some(offered) and @outbound.verdict() is :intact { @assignment = offered }
   sent = Sent { size: @outbound.close(@passage.checksum, edit output), route: @passage.route }
   @passage = Passage {}
   sent
@@ -86,15 +108,31 @@ fn Module.read_header(edit self, received: Size, input: [u8]) {
     @passage.route = if goes_on { :onward } else { :back }
   }
 
-  if end == header_size and @passage.route is :back { @passage.status = @status().encode() }
+  if end == header_size and Header.decode(@passage.header) is some(header) { @obey(header) }
+}
+
+fn Module.obey(edit self, header: Header) {
+  position = @passage.position()
+  has_window = @assignment is some(own) and own.layout == header.layout and own.position == position
+  if @passage.route is :back { @passage.status = @status(has_window).encode() }
+
+  match header.command {
+    :probe(_) => {}
+    :assign(identity, offset) => if position == header.reach and identity == @identity {
+      @passage.offered = Assignment { layout: header.layout, position, offset }
+    }
+    :collect(tick) => if has_window and @latched?.tick == tick {
+      @passage.samples = @latched.take()
+    }
+  }
 }
 
 fn Passage.position(self) -> Int { Int(frame.hops(@header)) + 1 }
 
-fn Module.status(self) -> Status {
+fn Module.status(self, has_window: Bool) -> Status {
   Status {
     identity: @identity,
-    has_window: false,
+    has_window,
     outbound_errors: @outbound.errors,
     return_errors: @returning.errors,
   }
@@ -105,6 +143,14 @@ fn Module.write_fields(self, start: Size, edit chunk: [u8]) {
   // Only a damaged frame has a count of hops that can wrap.
   overlay(edit chunk, start, u16.wrap(@passage.position()).le_bytes(), 0)
   if @passage.route is :back { overlay(edit chunk, start, @passage.status, header_size) }
+  if @passage.samples is some(samples) and @assignment is some(own) {
+    overlay(
+      edit chunk,
+      start,
+      samples.bytes[..window.size(@identity.channels)],
+      body_start + own.offset,
+    )
+  }
 }
 
 // Copies as much of a field as falls in a chunk, given where in the frame each of them starts.

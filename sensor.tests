@@ -80,3 +80,89 @@ test "damage is flagged, and counted for each direction" {
   status = status_in(module.stream(probe(0, 1)).bytes)
   expect status == Status { identity, has_window: false, outbound_errors: 2, return_errors: 1 }
 }
+
+// Gives the third module a window at offset 10 in layout 9.
+fn assignment(to: Identity = identity) -> List<u8> {
+  after_hops(2, Header { reach: 3, layout: 9, command: :assign(to, 10) })
+}
+
+fn assigned() -> Module {
+  var module = connected()
+  _ = module.stream(assignment())
+  module
+}
+
+fn collect(tick: u64, hops: u16 = 2, layout: u32 = 9) -> List<u8> {
+  after_hops(hops, Header { reach: 8, layout, command: :collect(tick) }, 30)
+}
+
+fn is_untouched(passed: Passed) -> Bool { passed.bytes[31..61].all(byte => byte == 0) }
+
+test "a module writes its samples in the window that it was given" (burst: Burst) {
+  var module = assigned(), expected = collect(5, hops: 3)
+  expected[41..48].copy_from([1, 3, 2, 1, 0xff, 0xff, 0xff])
+  module.latch(5, [0x01_0203, -1])
+  passed = module.stream(collect(5), burst)
+  expect passed.bytes[..61] == expected[..61] and frame.verdict(passed.bytes) == :intact
+}
+
+test "samples aren't sent for another tick, or twice" {
+  var module = assigned()
+  expect is_untouched(module.stream(collect(0)))
+  module.latch(5, [1, 2])
+  for tick in [u64(4), 6, 5 + (1 << 32)] { expect is_untouched(module.stream(collect(tick))) }
+  expect not is_untouched(module.stream(collect(5)))
+  expect is_untouched(module.stream(collect(5)))
+}
+
+test "a window isn't used in another layout, or at another position" {
+  var module = assigned()
+  module.latch(5, [1, 2])
+  expect is_untouched(module.stream(collect(5, layout: 8)))
+  expect is_untouched(module.stream(collect(5, hops: 1)))
+  expect status_in(module.stream(probe(2, 3)).bytes)?.has_window == true
+  expect status_in(module.stream(probe(1, 2)).bytes)?.has_window == false
+}
+
+test "an assignment is ignored if it's damaged, or meant for another module" {
+  var module = connected()
+  for at in 0..35 {
+    var damaged = assignment()
+    damaged[at] ^= 4
+    _ = module.stream(damaged)
+  }
+
+  _ = module.stream(assignment(Identity { serial: 78, channels: 2 }))
+  _ = module.stream(assignment(Identity { serial: 77, channels: 1 }))
+  _ = module.stream(after_hops(2, Header { reach: 4, layout: 9, command: :assign(identity, 10) }))
+  expect module.assignment is none
+}
+
+test "a tick that comes while a window is being written doesn't tear it" {
+  var module = assigned(), output = [u8(0); 80]
+  bytes = collect(5)
+  split = each(17..65)
+  module.latch(5, [0x11_1111, 0x11_1111])
+  size = module.pass(bytes[..split], edit output).size
+  module.latch(6, [0x22_2222, 0x22_2222])
+  _ = module.pass(bytes[split..], edit output[size..])
+  _ = module.end(edit output[61..])
+  expect output[42..48].all(byte => byte == 0x11)
+  expect module.stream(collect(6)).bytes[42..48].all(byte => byte == 0x22)
+}
+
+test "whatever it's sent, a module writes only its window and the bookkeeping" (
+  noise: [u8; 80],
+  keeps_header: Bool,
+  size: u8,
+  burst: Burst,
+) {
+  var module = assigned(), bytes = copy noise[..5 + size % 76]
+  if keeps_header and bytes.size >= 17 { bytes[..17].copy_from(collect(5)[..17]) }
+  module.latch(5, [-1, -1])
+  passed = module.stream(bytes, burst).bytes
+  expect passed.size == bytes.size
+  for at in 0..bytes.size - 4 {
+    if at is not 0..=1 | 17..=30 | 41..=47 { expect passed[at] == bytes[at] }
+  }
+}
