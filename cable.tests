@@ -1,12 +1,8 @@
 import crc
 import ./frame { Channels, Header, Status }
+import ./helpers { Shape, identities }
 
 type SmallBurst = Int where 1 <= it <= 70
-type Shape = List<Channels> where 1 <= it.size <= 6
-
-fn identities(shape: [Channels]) -> List<Identity> {
-  List.filled_by(shape.size, index => Identity { serial: u32(101 + index), channels: shape[index] })
-}
 
 fn Cable.send(edit self, header: Header, body_size: Size = 0) -> List<u8> {
   var reply = List<u8>()

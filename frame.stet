@@ -20,8 +20,9 @@ pub const status_size = 14
 pub const body_start = header_size + status_size
 pub const checksum_size = 4
 
-// A probe has to be able to reach one position past the tail, in 16 bits.
-pub const max_modules = 0xfffe
+// A probe has to be able to reach one position past the tail.
+pub const max_reach = 0xffff
+pub const max_modules = max_reach - 1
 pub const max_channels = 16
 
 // Modules are numbered from 1, starting at the vessel.

@@ -1,0 +1,114 @@
+// The vessel's side of the protocol: it sends frames, and decides which replies to believe.
+import ./frame { Command, Header, Status, body_start, header_size, hops_size }
+import ./link { Link }
+
+// How many times a probe or an assignment is sent before the controller gives up on it.
+pub type Attempts = Int where it >= 1
+
+// Why a frame was no use. A `stray` reply is undamaged, but isn't an answer to the frame that was
+// sent. It may be a late answer to an earlier one.
+pub type Loss = no_reply | damaged | stray
+
+// A frame that came back intact, from the module at position `reached`.
+pub data Answer { reached: Size, status: Status, bytes: List<u8> }
+
+pub type Reply = answered(Answer) | lost(Loss)
+
+// The modules that could be reached, nearest first. If `ends_in_silence`, the last of them senses
+// another, from which nothing intact comes back.
+pub data Walk { statuses: List<Status>, ends_in_silence: Bool }
+
+pub type Controller {
+  attempts: Attempts,
+  sequence: u64 = 0,
+  // How many replies were damaged on the lead-in, where there's no module to count them. It wraps.
+  pub readonly return_errors: u32 = 0,
+}
+
+pub fn Controller.new(attempts: Attempts) -> Controller { Controller { attempts } }
+
+// Sends one frame, once.
+pub fn Controller.send(edit self, edit link: any Link, header: Header, body_size: Size) -> Reply {
+  request = frame.blank(header, body_size)
+  var reply = List<u8>()
+  link.exchange(request, edit reply)
+  if reply.is_empty() { return :lost(:no_reply) }
+
+  verdict = frame.verdict(reply)
+  if verdict is :damaged { @return_errors = @return_errors +% 1 }
+  if verdict is :intact { match_reply(request, reply) } else { :lost(:damaged) }
+}
+
+fn match_reply(request: [u8], take reply: List<u8>) -> Reply {
+  require request.size >= body_start
+
+  if reply.size != request.size
+      or reply[hops_size..header_size] != request[hops_size..header_size] {
+    return :lost(:stray)
+  }
+
+  reached = frame.hops(reply)
+  if not (1 <= reached <= frame.reach(request)) { return :lost(:stray) }
+  status = Status.decode(reply[header_size..body_start]) else return :lost(:stray)
+  :answered(Answer { reached, status, bytes: reply })
+}
+
+// Sends a frame that has no windows, until it's answered or the attempts run out.
+pub fn Controller.ask(edit self, edit link: any Link, header: Header) -> Answer? {
+  for _ in 0..@attempts {
+    if @send(edit link, header, 0) is :answered(answer) { return answer }
+  }
+
+  none
+}
+
+fn Controller.probe(edit self, edit link: any Link, layout: u32, reach: Size) -> Answer? {
+  require reach <= frame.max_reach
+
+  @sequence = @sequence +% 1
+  @ask(edit link, Header { reach: u16(reach), layout, command: :probe(@sequence) })
+}
+
+// Probes one position farther each time, until the chain ends or `up_to` modules have answered.
+pub fn Controller.walk(edit self, edit link: any Link, layout: u32, up_to: Size) -> Walk {
+  require up_to <= frame.max_reach
+
+  var statuses = List<Status>()
+  for reach in 1..=up_to {
+    answer = @probe(edit link, layout, reach) else return @back_off(edit link, layout, statuses)
+    note(edit statuses, answer)
+    if answer.reached < reach { break }
+  }
+
+  Walk { statuses, ends_in_silence: false }
+}
+
+// Finds the last module that still answers after a probe got nothing. The fault may have come up
+// during the walk, among the modules that it had already passed.
+fn Controller.back_off(
+  edit self,
+  edit link: any Link,
+  layout: u32,
+  take passed: List<Status>,
+) -> Walk {
+  require passed.size <= frame.max_reach
+
+  var statuses = take passed
+  for reach in reverse 1..statuses.size + 1 {
+    if not link.has_carrier() { break }
+    if @probe(edit link, layout, reach) is some(answer) {
+      note(edit statuses, answer)
+      return Walk { statuses, ends_in_silence: answer.reached == reach }
+    }
+  }
+
+  Walk { statuses: [], ends_in_silence: link.has_carrier() }
+}
+
+// Makes the module that answered the last in the list.
+fn note(edit statuses: List<Status>, answer: Answer) {
+  require 1 <= answer.reached <= statuses.size + 1
+
+  statuses.truncate(answer.reached - 1)
+  statuses.push(answer.status)
+}
