@@ -1,0 +1,43 @@
+// Which module is at each position, and where its window is.
+import crc
+import ./frame { Identity, Offset, Position }
+import ./window
+
+pub type Layout {
+  // A hash of the modules. It doesn't depend on anything that a restarted controller would forget.
+  pub readonly id: u32,
+  pub readonly modules: List<Identity>,
+  // Where each window starts in a frame's body, and then where the last one ends.
+  offsets: List<Offset>,
+} where offsets.size == modules.size + 1 and modules.size <= frame.max_modules
+
+// Packs the windows in the modules' order.
+pub fn Layout.new(take modules: List<Identity>) -> Layout {
+  require modules.size <= frame.max_modules
+
+  var offsets: List<Offset> = [0], end = 0, id = u32(0)
+  for identity in modules {
+    end += window.size(identity.channels)
+    offsets.push(end)
+    id = crc.crc32c(id, identity.serial.le_bytes())
+    id = crc.crc32c(id, [u8(identity.channels)])
+  }
+
+  Layout { id, modules, offsets }
+}
+
+pub fn Layout.body_size(self) -> Offset { @offsets[@modules.size] }
+
+// Where a module's window starts in a frame's body.
+pub fn Layout.start(self, position: Position) -> Offset {
+  require position <= @modules.size
+
+  @offsets[position - 1]
+}
+
+// Where the byte after a module's window is.
+pub fn Layout.end(self, position: Position) -> Offset {
+  require position <= @modules.size
+
+  @offsets[position]
+}
