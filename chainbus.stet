@@ -11,6 +11,7 @@ import ./controller { Controller }
 import ./frame { Header, Status }
 import ./layout { Layout }
 import ./link
+import ./reading
 import ./section
 import ./sensor
 import ./window
@@ -24,6 +25,9 @@ pub type Channels = frame.Channels
 pub type Identity = frame.Identity
 pub type Position = frame.Position
 pub type Sample = window.Sample
+
+pub type Loss = controller.Loss
+pub type Reading = reading.Reading
 
 pub type Module = sensor.Module
 pub type Route = sensor.Route
@@ -79,6 +83,12 @@ pub fn Bus.modules(self) -> [Identity] { @layout.modules }
 
 // The size in bytes of a frame that collects samples.
 pub fn Bus.frame_size(self) -> Size { frame.body_start + @layout.body_size() + frame.checksum_size }
+
+// Sends one frame to collect the samples that the modules latched for this tick.
+pub fn Bus.collect(edit self, edit link: any Link, tick: u64) -> Reading {
+  header = Header { reach: u16(@layout.modules.size), layout: @layout.id, command: :collect(tick) }
+  Reading.of(tick, @layout, @controller.send(edit link, header, @layout.body_size()))
+}
 
 // Returns whether the module took its window. A reply can only be intact if the frame was intact as
 // it passed the module, so there's no separate acknowledgment.

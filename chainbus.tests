@@ -1,5 +1,5 @@
 import crc
-import ./helpers { FailingCable, Shape, identities }
+import ./helpers { FailingCable, Replay, Shape, identities, sound }
 
 fn five_modules() -> Cable { Cable.new(identities([1, 2, 3, 4, 5])) }
 
@@ -47,4 +47,82 @@ test "the longest chain is discovered, and a longer one is refused" {
   var longest = LongChain { size: 65_534 }, too_long = LongChain { size: 65_535 }
   expect Bus.discover(edit longest).modules().size == 65_534
   expect Bus.discover(edit too_long) fails :too_many_modules
+}
+
+// Latches and collects a tick, and checks every sample that's said to be present.
+fn Bus.listen(edit self, edit cable: Cable, tick: u64, stalled: Int = 0) -> Reading {
+  cable.latch(tick, (position, channel) => {
+    if position == stalled { none } else { sound(tick, position, channel) }
+  })
+
+  reading = @collect(edit cable, tick)
+  var expected = List<Sample?>()
+  for index, identity in @modules() {
+    for channel in 0..identity.channels {
+      expected.push(if reading.has(index + 1) { sound(tick, index + 1, channel) } else { none })
+      expect reading.get(index + 1, channel) == expected[expected.size - 1]
+    }
+  }
+
+  expect reading.samples() == expected and reading.tick == tick
+  reading
+}
+
+test "every module's samples come back" (shape: Shape, tick: u64) {
+  var cable = Cable.new(identities(shape), each(1, 1000)), bus = Bus.discover(edit cable)
+  reading = bus.listen(edit cable, tick)
+  expect reading.absent().is_empty() and reading.reached == shape.size and reading.loss is none
+  expect reading.get(1, shape[0]) is none and reading.get(shape.size + 1, 0) is none
+}
+
+test "modules beyond a break are absent, and come back when it's mended" {
+  var cable = five_modules(), bus = Bus.discover(edit cable)
+  _ = bus.listen(edit cable, 1)
+  cable.set_condition(4, :broken)
+  reading = bus.listen(edit cable, 2)
+  expect reading.absent() == [4, 5] and reading.reached == 3
+  cable.set_condition(4, :sound)
+  expect bus.listen(edit cable, 3).absent().is_empty()
+}
+
+test "a module that comes back doesn't offer what it latched while it was cut off" {
+  var cable = five_modules(), bus = Bus.discover(edit cable)
+  cable.set_condition(4, :broken)
+  _ = bus.listen(edit cable, 1)
+  cable.set_condition(4, :sound)
+  expect bus.listen(edit cable, 2, stalled: 5).absent() == [5]
+}
+
+test "a sample of zero isn't an absent one" {
+  var cable = Cable.new(identities([1, 1])), bus = Bus.discover(edit cable)
+  cable.latch(0, (position, _) => if position == 1 { Sample(0) } else { none })
+  expect bus.collect(edit cable, 0).samples() == [0, none]
+}
+
+test "a lost frame has no samples" {
+  var cable = five_modules(), bus = Bus.discover(edit cable)
+  _ = bus.listen(edit cable, 1)
+  (condition, loss) =
+    each((Condition.silent, Loss.no_reply), (Condition.breaking(130), Loss.damaged))
+  cable.set_condition(3, condition)
+  reading = bus.listen(edit cable, 2)
+  expect reading.absent() == [1, 2, 3, 4, 5] and reading.loss == loss and reading.reached == 0
+}
+
+test "a late reply isn't taken for the next tick's" {
+  var cable = five_modules(), bus = Bus.discover(edit cable), late = Replay { bytes: [] }
+  cable.latch(1, (position, channel) => sound(1, position, channel))
+  header = Header { reach: 5, layout: bus.layout.id, command: :collect(1) }
+  cable.exchange(frame.blank(header, bus.layout.body_size()), edit late.bytes)
+  expect bus.collect(edit late, 1).absent().is_empty()
+  reading = bus.collect(edit late, 2)
+  expect reading.loss == :stray and reading.absent().size == 5
+}
+
+test "a module that has been replaced, or belongs to another layout, is absent" {
+  var cable = five_modules(), bus = Bus.discover(edit cable)
+  cable.replace(4, Identity { serial: 9, channels: 16 })
+  expect bus.listen(edit cable, 1).absent() == [4]
+  _ = Bus.discover(edit cable, up_to: 2)
+  expect bus.listen(edit cable, 2).absent() == [1, 2, 4]
 }

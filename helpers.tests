@@ -2,6 +2,7 @@ import ./cable { Cable }
 import ./frame { Channels, Identity, Position }
 import ./link { Link }
 import ./section { Condition }
+import ./window { Sample }
 
 // The channels of each module in a short cable.
 pub type Shape = List<Channels> where 1 <= it.size <= 6
@@ -9,6 +10,13 @@ pub type Shape = List<Channels> where 1 <= it.size <= 6
 // The module at position n has the serial number 100 + n.
 pub fn identities(shape: [Channels]) -> List<Identity> {
   List.filled_by(shape.size, index => Identity { serial: u32(101 + index), channels: shape[index] })
+}
+
+// A sample that's different for each tick and hydrophone, and uses all 24 bits.
+pub fn sound(tick: u64, position: Int, channel: Int) -> Sample {
+  Sample(
+    (Int(tick % 1000) * 1_000_003 + position * 70_001 + channel * 300_007) % (1 << 24) - (1 << 23)
+  )
 }
 
 // A cable in which a section fails just before a given frame is sent, counting from 0.
