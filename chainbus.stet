@@ -12,6 +12,7 @@ import ./frame { Header, Status }
 import ./layout { Layout }
 import ./link
 import ./reading
+import ./report
 import ./section
 import ./sensor
 import ./window
@@ -28,6 +29,10 @@ pub type Sample = window.Sample
 
 pub type Loss = controller.Loss
 pub type Reading = reading.Reading
+
+pub type Fault = report.Fault
+pub type Report = report.Report
+pub type Station = report.Station
 
 pub type Module = sensor.Module
 pub type Route = sensor.Route
@@ -88,6 +93,13 @@ pub fn Bus.frame_size(self) -> Size { frame.body_start + @layout.body_size() + f
 pub fn Bus.collect(edit self, edit link: any Link, tick: u64) -> Reading {
   header = Header { reach: u16(@layout.modules.size), layout: @layout.id, command: :collect(tick) }
   Reading.of(tick, @layout, @controller.send(edit link, header, @layout.body_size()))
+}
+
+// Probes each module in turn, with a short frame for each, and reports where the chain ends and
+// why.
+pub fn Bus.inspect(edit self, edit link: any Link) -> Report {
+  walk = @controller.walk(edit link, @layout.id, frame.max_reach)
+  Report.of(@layout.modules, walk)
 }
 
 // Returns whether the module took its window. A reply can only be intact if the frame was intact as

@@ -126,3 +126,60 @@ test "a module that has been replaced, or belongs to another layout, is absent" 
   _ = Bus.discover(edit cable, up_to: 2)
   expect bus.listen(edit cable, 2).absent() == [1, 2, 4]
 }
+
+test "a sound cable has no fault" {
+  var cable = five_modules(), bus = Bus.discover(edit cable)
+  report = bus.inspect(edit cable)
+  expect report.fault is none and "{report}" == "the last reachable module is 5 (serial 105)"
+}
+
+test "wherever the break is, the report names the module just ahead of it" {
+  modules = identities(List.filled_by(40, index => Channels(1 + index % 16)))
+  var cable = Cable.new(modules), bus = Bus.discover(edit cable)
+  for section in 1..=40 {
+    cable.set_condition(section, :broken)
+    expect bus.listen(edit cable, u64(section)).absent().size == 41 - section
+    report = bus.inspect(edit cable)
+    expect report.fault == :broken(section) and report.without_window.is_empty()
+    expect report.last_reachable
+      == if section == 1 {
+        none
+      } else {
+        Station { position: section - 1, identity: modules[section - 2] }
+      }
+
+    cable.set_condition(section, :sound)
+  }
+}
+
+test "a break at any byte of a passing frame is named exactly" {
+  var cable = Cable.new(identities([1, 1, 1]), each(1, 1000)), bus = Bus.discover(edit cable)
+  section = each(1..=3)
+  for after in 0..2 * bus.frame_size() {
+    cable.set_condition(section, :breaking(after))
+    expect bus.listen(edit cable, u64(after)).absent().has(section)
+    report = bus.inspect(edit cable)
+    expect report.fault == :broken(section)
+    expect (report.last_reachable?.position else 0) == section - 1
+  }
+}
+
+test "a report tells a break, a silence, a restart and a new module apart" {
+  var cable = five_modules(), bus = Bus.discover(edit cable)
+  cable.set_condition(5, :silent)
+  cable.replace(2, Identity { serial: 102, channels: 2 })
+  expect "{bus.inspect(edit cable)}"
+    == "the last reachable module is 4 (serial 104); section 5 is silent; module 2 has no window"
+
+  cable.replace(2, Identity { serial: 9, channels: 2 })
+  expect "{bus.inspect(edit cable)}"
+    == "the last reachable module is 4 (serial 104); the chain has changed at module 2"
+
+  cable.set_condition(1, :broken)
+  expect "{bus.inspect(edit cable)}" == "no module is reachable; section 1 is broken"
+}
+
+test "modules beyond those that were discovered are a change" {
+  var cable = five_modules(), bus = Bus.discover(edit cable, up_to: 3)
+  expect bus.inspect(edit cable).fault == :changed(4)
+}

@@ -1,0 +1,69 @@
+// What an inspection says about a cable, worked out from the statuses that a walk collected.
+import ./controller { Walk }
+import ./frame { Identity }
+
+// A module, and where it is.
+pub data Station { position: Int, identity: Identity }
+
+pub type Fault =
+  // This section has no carrier. It has parted, or the module behind it is dead.
+  | broken(Int)
+  // This section has a carrier, but nothing intact comes back through it.
+  | silent(Int)
+  // The module at this position isn't one that was discovered there, so discover the chain again.
+  | changed(Int)
+
+pub data Report {
+  // This is none if not even the first module answers.
+  last_reachable: Station?,
+  // The fault that's nearest to the vessel.
+  fault: Fault?,
+  // The positions of discovered modules that answer but have lost their windows, as by a restart.
+  without_window: List<Int>,
+}
+
+Report is Shown {
+  fn text(self) -> Text {
+    var text = match @last_reachable {
+      some(last) => "the last reachable module is {last.position} (serial {last.identity.serial})"
+      none => "no module is reachable"
+    }
+
+    match @fault {
+      some(:broken(section)) => text.add("; section {section} is broken")
+      some(:silent(section)) => text.add("; section {section} is silent")
+      some(:changed(position)) => text.add("; the chain has changed at module {position}")
+      none => {}
+    }
+
+    for position in @without_window { text.add("; module {position} has no window") }
+    text
+  }
+}
+
+internal fn Report.of(discovered: [Identity], walk: Walk) -> Report {
+  var without_window = List<Int>()
+  for index, status in walk.statuses {
+    if discovered.get(index) == status.identity and not status.has_window {
+      without_window.push(index + 1)
+    }
+  }
+
+  Report {
+    last_reachable: walk.statuses.last().map(last => {
+      Station { position: walk.statuses.size, identity: last.identity }
+    }),
+    fault: nearest_fault(discovered, walk),
+    without_window,
+  }
+}
+
+fn nearest_fault(discovered: [Identity], walk: Walk) -> Fault? {
+  for index, status in walk.statuses {
+    if discovered.get(index) != status.identity { return :changed(index + 1) }
+  }
+
+  reached = walk.statuses.size
+  if walk.ends_in_silence { return :silent(reached + 1) }
+  if reached < discovered.size { :broken(reached + 1) } else { none }
+}
