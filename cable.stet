@@ -1,6 +1,7 @@
 // A simulated cable of modules, which run the same code as real ones would.
 //
 // Section n is the length of cable just ahead of module n, so section 1 is the lead-in.
+import random
 import ./frame { Identity, Position }
 import ./link { Link }
 import ./relay { max_held }
@@ -15,13 +16,14 @@ pub type Cable { modules: List<Module>, sections: List<Section>, burst: Burst }
   where sections.size == modules.size
 
 // Returns a sound cable of modules that have just been powered up, nearest first. A burst of 1
-// streams each byte through the whole chain. Larger ones give the same frames, and are faster.
-pub fn Cable.new(identities: [Identity], burst: Burst = 16_384) -> Cable {
+// streams each byte through the whole chain. Larger ones give the same frames, and are faster. The
+// same seed gives the same noise.
+pub fn Cable.new(identities: [Identity], burst: Burst = 16_384, seed: u64 = 0) -> Cable {
   require identities.size <= frame.max_modules
 
   Cable {
     modules: identities.map(identity => Module.new(identity)),
-    sections: identities.map(_ => Section.new()),
+    sections: List.filled_by(identities.size, index => Section.new(random.stream(seed, index))),
     burst,
   }
 }
@@ -91,7 +93,7 @@ fn Cable.carry_out(
 ) -> (Size, Size) {
   var size = burst_size, index = 0
   loop {
-    size = @sections[index].carry(bytes[..size])
+    size = @sections[index].carry(:outbound, edit bytes[..size])
     has_carrier = @has_carrier_at(index + 1)
     edit module = @modules[index]
     module.set_carrier(has_carrier)
@@ -113,13 +115,13 @@ fn Cable.carry_back(
   is_last: Bool,
   turn: Size,
 ) -> Size {
-  var size = @sections[turn].carry(bytes[..burst_size])
+  var size = @sections[turn].carry(:returning, edit bytes[..burst_size])
   for index in reverse 0..turn {
     edit module = @modules[index]
     size = module.pass_back(bytes[..size], edit spare)
     if is_last { size += module.end_back(edit spare[size..]) }
     swap(edit bytes, edit spare)
-    size = @sections[index].carry(bytes[..size])
+    size = @sections[index].carry(:returning, edit bytes[..size])
   }
 
   size

@@ -40,6 +40,8 @@ pub type Sent = sensor.Sent
 
 pub type Cable = cable.Cable
 pub type Condition = section.Condition
+pub type Direction = section.Direction
+pub type ErrorSpacing = section.ErrorSpacing
 
 pub type DiscoveryFailed =
   // There's no carrier on the lead-in.

@@ -183,3 +183,16 @@ test "modules beyond those that were discovered are a change" {
   var cable = five_modules(), bus = Bus.discover(edit cable, up_to: 3)
   expect bus.inspect(edit cable).fault == :changed(4)
 }
+
+test "a noisy cable loses frames, and never gives a wrong sample" (seed: u64, burst: Burst) {
+  var cable = Cable.new(identities([1, 2, 3, 4, 5]), burst, seed), bus = Bus.discover(edit cable)
+  for section in [2, 5] { cable.set_condition(section, :noisy(4000)) }
+  var lost = 0
+  for tick in 0..40 {
+    reading = bus.listen(edit cable, u64(tick))
+    expect reading.absent().size == if reading.loss is none { 0 } else { 5 }
+    if reading.loss is not none { lost += 1 }
+  }
+
+  expect 0 < lost < 40
+}
