@@ -15,6 +15,7 @@ import ./reading
 import ./report
 import ./section
 import ./sensor
+import ./tally { Tally }
 import ./window
 
 pub type Burst = cable.Burst
@@ -32,6 +33,7 @@ pub type Reading = reading.Reading
 
 pub type Fault = report.Fault
 pub type Report = report.Report
+pub type SectionErrors = tally.SectionErrors
 pub type Station = report.Station
 
 pub type Module = sensor.Module
@@ -63,7 +65,7 @@ DiscoveryFailed is Shown {
   }
 }
 
-pub type Bus { controller: Controller, layout: Frozen<Layout> }
+pub type Bus { controller: Controller, layout: Frozen<Layout>, tally: Tally }
 
 // Numbers the modules by position, and gives each a window. To use the part of a cable that's ahead
 // of a silent section, pass the last good position as `up_to`. Here and later, each short frame is
@@ -77,7 +79,8 @@ pub fn Bus.discover(edit link: any Link, up_to: Position? = none, attempts: Atte
   if walk.statuses.is_empty() { fail :no_modules }
 
   modules = walk.statuses.map(status => status.identity)
-  var bus = Bus { controller, layout: Frozen.of(Layout.new(modules)) }
+  counters = Tally.new(walk.statuses, controller.return_errors)
+  var bus = Bus { controller, layout: Frozen.of(Layout.new(modules)), tally: counters }
   for position in 1..=modules.size {
     if not bus.assign(edit link, position) { fail :not_assigned(position) }
   }
@@ -101,7 +104,7 @@ pub fn Bus.collect(edit self, edit link: any Link, tick: u64) -> Reading {
 // why.
 pub fn Bus.inspect(edit self, edit link: any Link) -> Report {
   walk = @controller.walk(edit link, @layout.id, frame.max_reach)
-  Report.of(@layout.modules, walk)
+  Report.of(@layout.modules, walk, @tally.update(walk.statuses, @controller.return_errors))
 }
 
 // Returns whether the module took its window. A reply can only be intact if the frame was intact as

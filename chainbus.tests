@@ -196,3 +196,67 @@ test "a noisy cable loses frames, and never gives a wrong sample" (seed: u64, bu
 
   expect 0 < lost < 40
 }
+
+fn errors_on(section: Int, outbound: u32, returning: u32) -> SectionErrors {
+  SectionErrors { section, outbound, returning }
+}
+
+test "any flipped bit loses the frame, and is counted against its own wire alone" {
+  var cable = Cable.new(identities([1, 1, 1])), bus = Bus.discover(edit cable)
+  section = each(1..=3)
+  direction = each(Direction.all)
+  expected = if direction is :outbound {
+    errors_on(section, 1, 0)
+  } else {
+    errors_on(section, 0, 1)
+  }
+
+  for bit in 0..8 * bus.frame_size() {
+    cable.set_condition(section, :glitch(direction, bit))
+    expect bus.listen(edit cable, u64(bit)).loss == :damaged
+    report = bus.inspect(edit cable)
+    expect report.errors == [expected] and report.fault is none
+  }
+}
+
+test "two noisy sections are both located" (seed: u64) {
+  var cable = Cable.new(identities([4, 4, 4, 4, 4, 4]), seed: seed), bus = Bus.discover(edit cable)
+  for section in [2, 5] { cable.set_condition(section, :noisy(8000)) }
+  for tick in 0..60 { _ = bus.listen(edit cable, u64(tick)) }
+  report = bus.inspect(edit cable)
+  expect report.errors.map(errors => errors.section) == [2, 5] and report.fault is none
+}
+
+test "a section that garbles every frame is found" {
+  var cable = five_modules(), bus = Bus.discover(edit cable)
+  cable.set_condition(4, :noisy(20))
+  expect "{bus.inspect(edit cable)}"
+    == "the last reachable module is 3 (serial 103)"
+      + "; section 4 is silent; section 4 damaged 0 outbound and 16 returning frames"
+}
+
+test "errors are reported once, even if their module is cut off, restarted or replaced" {
+  var cable = five_modules(), bus = Bus.discover(edit cable)
+  for count in [u32(3), 1, 2] {
+    for _ in 0..count {
+      cable.set_condition(4, :glitch(:outbound, 200))
+      _ = bus.collect(edit cable, 0)
+    }
+
+    expect bus.inspect(edit cable).errors == [errors_on(4, count, 0)]
+    for condition in [Condition.broken, :sound] {
+      cable.set_condition(2, condition)
+      expect bus.inspect(edit cable).errors.is_empty()
+    }
+
+    cable.replace(4, Identity { serial: if count == 3 { 104 } else { 9 }, channels: 4 })
+  }
+}
+
+test "errors from before discovery aren't reported" {
+  var cable = five_modules(), bus = Bus.discover(edit cable)
+  cable.set_condition(3, :glitch(:outbound, 200))
+  _ = bus.collect(edit cable, 0)
+  bus = Bus.discover(edit cable)
+  expect bus.inspect(edit cable).errors.is_empty()
+}

@@ -1,6 +1,7 @@
 // What an inspection says about a cable, worked out from the statuses that a walk collected.
 import ./controller { Walk }
 import ./frame { Identity }
+import ./tally { SectionErrors }
 
 // A module, and where it is.
 pub data Station { position: Int, identity: Identity }
@@ -18,6 +19,8 @@ pub data Report {
   last_reachable: Station?,
   // The fault that's nearest to the vessel.
   fault: Fault?,
+  // The sections that have damaged frames since the last report, or since discovery, nearest first.
+  errors: List<SectionErrors>,
   // The positions of discovered modules that answer but have lost their windows, as by a restart.
   without_window: List<Int>,
 }
@@ -36,12 +39,21 @@ Report is Shown {
       none => {}
     }
 
+    for errors in @errors {
+      text.add("; section {errors.section} damaged {errors.outbound} outbound")
+      text.add(" and {errors.returning} returning frames")
+    }
+
     for position in @without_window { text.add("; module {position} has no window") }
     text
   }
 }
 
-internal fn Report.of(discovered: [Identity], walk: Walk) -> Report {
+internal fn Report.of(
+  discovered: [Identity],
+  walk: Walk,
+  take errors: List<SectionErrors>,
+) -> Report {
   var without_window = List<Int>()
   for index, status in walk.statuses {
     if discovered.get(index) == status.identity and not status.has_window {
@@ -54,6 +66,7 @@ internal fn Report.of(discovered: [Identity], walk: Walk) -> Report {
       Station { position: walk.statuses.size, identity: last.identity }
     }),
     fault: nearest_fault(discovered, walk),
+    errors,
     without_window,
   }
 }
