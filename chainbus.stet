@@ -48,7 +48,7 @@ pub type ErrorSpacing = section.ErrorSpacing
 pub type DiscoveryFailed =
   // There's no carrier on the lead-in.
   | no_modules
-  // This section has a carrier, but nothing intact comes back through it.
+  // This section has a carrier, but little or nothing comes back intact through it.
   | silent(Int)
   // The module at this position was found, and then didn't take its window.
   | not_assigned(Int)
@@ -58,7 +58,7 @@ DiscoveryFailed is Shown {
   fn text(self) -> Text {
     match self {
       :no_modules => "no module is connected"
-      :silent(section) => "nothing intact comes back through section {section}"
+      :silent(section) => "section {section} is silent"
       :not_assigned(position) => "module {position} didn't take its window"
       :too_many_modules => "the chain has more than {frame.max_modules} modules"
     }
@@ -70,7 +70,7 @@ pub type Bus { controller: Controller, layout: Frozen<Layout>, tally: Tally }
 // Numbers the modules by position, and gives each a window. To use the part of a cable that's ahead
 // of a silent section, pass the last good position as `up_to`. Here and later, each short frame is
 // sent up to `attempts` times.
-pub fn Bus.discover(edit link: any Link, up_to: Position? = none, attempts: Attempts = 16) -> Bus
+pub fn Bus.discover(edit link: any Link, up_to: Position? = none, attempts: Attempts = 64) -> Bus
     fails DiscoveryFailed {
   var controller = Controller.new(attempts)
   walk = controller.walk(edit link, 0, up_to else frame.max_reach)
@@ -103,7 +103,7 @@ pub fn Bus.collect(edit self, edit link: any Link, tick: u64) -> Reading {
 // Probes each module in turn, with a short frame for each, and reports where the chain ends and
 // why.
 pub fn Bus.inspect(edit self, edit link: any Link) -> Report {
-  walk = @controller.walk(edit link, @layout.id, frame.max_reach)
+  walk = @controller.survey(edit link, @layout.id)
   Report.of(@layout.modules, walk, @tally.update(walk.statuses, @controller.return_errors))
 }
 

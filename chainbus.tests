@@ -232,7 +232,7 @@ test "a section that garbles every frame is found" {
   cable.set_condition(4, :noisy(20))
   expect "{bus.inspect(edit cable)}"
     == "the last reachable module is 3 (serial 103)"
-      + "; section 4 is silent; section 4 damaged 0 outbound and 16 returning frames"
+      + "; section 4 is silent; section 4 damaged 0 outbound and 128 returning frames"
 }
 
 test "errors are reported once, even if their module is cut off, restarted or replaced" {
@@ -259,4 +259,20 @@ test "errors from before discovery aren't reported" {
   _ = bus.collect(edit cable, 0)
   bus = Bus.discover(edit cable)
   expect bus.inspect(edit cable).errors.is_empty()
+}
+
+test "heavy noise isn't blamed on a sound section farther down" {
+  var cable = Cable.new(identities(List.filled(30, Channels(1))), seed: each(u64(1), 2, 3))
+  var bus = Bus.discover(edit cable)
+  cable.set_condition(2, :noisy(each(300, 330, 400, 600)))
+  report = bus.inspect(edit cable)
+  expect report.fault is none or report.fault == :silent(2)
+  expect report.errors.map(errors => errors.section) == [2]
+}
+
+test "light noise doesn't hide which section is silent" (seed: u64) {
+  var cable = Cable.new(identities([1, 1, 1, 1, 1]), seed: seed), bus = Bus.discover(edit cable)
+  cable.set_condition(2, :noisy(5000))
+  cable.set_condition(5, :silent)
+  expect bus.inspect(edit cable).fault == :silent(5)
 }

@@ -15,12 +15,13 @@ pub data Answer { reached: Size, status: Status, bytes: List<u8> }
 pub type Reply = answered(Answer) | lost(Loss)
 
 // The modules that could be reached, nearest first. If `ends_in_silence`, the last of them senses
-// another, from which nothing intact comes back.
+// another, from which little or nothing comes back intact.
 pub data Walk { statuses: List<Status>, ends_in_silence: Bool }
 
 pub type Controller {
   attempts: Attempts,
   sequence: u64 = 0,
+  has_seen_damage: Bool = false,
   // How many replies were damaged on the lead-in, where there's no module to count them. It wraps.
   pub readonly return_errors: u32 = 0,
 }
@@ -35,8 +36,10 @@ pub fn Controller.send(edit self, edit link: any Link, header: Header, body_size
   if reply.is_empty() { return :lost(:no_reply) }
 
   verdict = frame.verdict(reply)
+  if verdict is :intact { return match_reply(request, reply) }
   if verdict is :damaged { @return_errors = @return_errors +% 1 }
-  if verdict is :intact { match_reply(request, reply) } else { :lost(:damaged) }
+  @has_seen_damage = true
+  :lost(:damaged)
 }
 
 fn match_reply(request: [u8], take reply: List<u8>) -> Reply {
@@ -62,11 +65,34 @@ pub fn Controller.ask(edit self, edit link: any Link, header: Header) -> Answer?
   none
 }
 
-fn Controller.probe(edit self, edit link: any Link, layout: u32, reach: Size) -> Answer? {
+// Returns the latest answer, if at least half of the attempts get one.
+fn Controller.ask_repeatedly(edit self, edit link: any Link, header: Header) -> Answer? {
+  var latest: Answer? = none, failures = 0
+  for _ in 0..@attempts {
+    match take @send(edit link, header, 0) {
+      :answered(answer) => latest = answer
+      :lost(_) => failures += 1
+    }
+
+    if failures > @attempts / 2 { return none }
+  }
+
+  latest
+}
+
+fn Controller.next_probe(edit self, layout: u32, reach: Size) -> Header {
   require reach <= frame.max_reach
 
   @sequence = @sequence +% 1
-  @ask(edit link, Header { reach: u16(reach), layout, command: :probe(@sequence) })
+  Header { reach: u16(reach), layout, command: :probe(@sequence) }
+}
+
+// Walks the whole chain. A walk reads the near counters before it sends the far probes, so if any
+// of those were damaged, it takes a second walk to see where.
+pub fn Controller.survey(edit self, edit link: any Link, layout: u32) -> Walk {
+  @has_seen_damage = false
+  first = @walk(edit link, layout, frame.max_reach)
+  if @has_seen_damage { @walk(edit link, layout, frame.max_reach) } else { first }
 }
 
 // Probes one position farther each time, until the chain ends or `up_to` modules have answered.
@@ -75,7 +101,8 @@ pub fn Controller.walk(edit self, edit link: any Link, layout: u32, up_to: Size)
 
   var statuses = List<Status>()
   for reach in 1..=up_to {
-    answer = @probe(edit link, layout, reach) else return @back_off(edit link, layout, statuses)
+    probe = @next_probe(layout, reach)
+    answer = @ask(edit link, probe) else return @back_off(edit link, layout, statuses)
     note(edit statuses, answer)
     if answer.reached < reach { break }
   }
@@ -83,8 +110,9 @@ pub fn Controller.walk(edit self, edit link: any Link, layout: u32, up_to: Size)
   Walk { statuses, ends_in_silence: false }
 }
 
-// Finds the last module that still answers after a probe got nothing. The fault may have come up
-// during the walk, among the modules that it had already passed.
+// Finds the last module that answers reliably, after a probe got nothing. The fault may be among
+// the modules that the walk had already passed: it may have just come up, or be noise that let the
+// earlier probes through by luck.
 fn Controller.back_off(
   edit self,
   edit link: any Link,
@@ -96,7 +124,8 @@ fn Controller.back_off(
   var statuses = take passed
   for reach in reverse 1..statuses.size + 1 {
     if not link.has_carrier() { break }
-    if @probe(edit link, layout, reach) is some(answer) {
+    probe = @next_probe(layout, reach)
+    if @ask_repeatedly(edit link, probe) is some(answer) {
       note(edit statuses, answer)
       return Walk { statuses, ends_in_silence: answer.reached == reach }
     }

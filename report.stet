@@ -9,7 +9,7 @@ pub data Station { position: Int, identity: Identity }
 pub type Fault =
   // This section has no carrier. It has parted, or the module behind it is dead.
   | broken(Int)
-  // This section has a carrier, but nothing intact comes back through it.
+  // This section has a carrier, but little or nothing comes back intact through it.
   | silent(Int)
   // The module at this position isn't one that was discovered there, so discover the chain again.
   | changed(Int)
