@@ -7,7 +7,7 @@
 pub module
 
 import ./cable
-import ./controller { Controller }
+import ./controller { Controller, Walk }
 import ./frame { Header, Status }
 import ./layout { Layout }
 import ./link
@@ -65,7 +65,13 @@ DiscoveryFailed is Shown {
   }
 }
 
-pub type Bus { controller: Controller, layout: Frozen<Layout>, tally: Tally }
+pub type Bus {
+  controller: Controller,
+  layout: Frozen<Layout>,
+  tally: Tally,
+  // The position of the module that's told to turn samples around, if a break doesn't do it sooner.
+  pub readonly reach: Position,
+} where reach <= layout.modules.size
 
 // Numbers the modules by position, and gives each a window. To use the part of a cable that's ahead
 // of a silent section, pass the last good position as `up_to`. Here and later, each short frame is
@@ -79,8 +85,13 @@ pub fn Bus.discover(edit link: any Link, up_to: Position? = none, attempts: Atte
   if walk.statuses.is_empty() { fail :no_modules }
 
   modules = walk.statuses.map(status => status.identity)
-  counters = Tally.new(walk.statuses, controller.return_errors)
-  var bus = Bus { controller, layout: Frozen.of(Layout.new(modules)), tally: counters }
+  var bus = Bus {
+    tally: Tally.new(walk.statuses, controller.return_errors),
+    controller,
+    layout: Frozen.of(Layout.new(modules)),
+    reach: modules.size,
+  }
+
   for position in 1..=modules.size {
     if not bus.assign(edit link, position) { fail :not_assigned(position) }
   }
@@ -96,14 +107,39 @@ pub fn Bus.frame_size(self) -> Size { frame.body_start + @layout.body_size() + f
 
 // Sends one frame to collect the samples that the modules latched for this tick.
 pub fn Bus.collect(edit self, edit link: any Link, tick: u64) -> Reading {
-  header = Header { reach: u16(@layout.modules.size), layout: @layout.id, command: :collect(tick) }
+  header = Header { reach: u16(@reach), layout: @layout.id, command: :collect(tick) }
   Reading.of(tick, @layout, @controller.send(edit link, header, @layout.body_size()))
 }
 
 // Probes each module in turn, with a short frame for each, and reports where the chain ends and
 // why.
 pub fn Bus.inspect(edit self, edit link: any Link) -> Report {
+  @report_on(@controller.survey(edit link, @layout.id))
+}
+
+// Inspects the cable, and then gets as many samples flowing as it can. Modules that have lost their
+// windows get them back, and frames are turned around ahead of a silent section, or else allowed to
+// go all the way. Returns the report, without the modules that have their windows again.
+pub fn Bus.recover(edit self, edit link: any Link) -> Report {
   walk = @controller.survey(edit link, @layout.id)
+  var found = @report_on(walk)
+  found.without_window.retain(position => not @assign(edit link, position))
+
+  // A silent lead-in has no module ahead of it, so frames may as well go on being sent to the tail.
+  stops_short = walk.ends_in_silence and 1 <= walk.statuses.size < @layout.modules.size
+  @reach = if stops_short { walk.statuses.size } else { @layout.modules.size }
+  found
+}
+
+// Has this module turn samples around until the next `recover`. One noisy section can spoil every
+// frame, and this gives up the modules behind it to save the rest.
+pub fn Bus.turn_at(edit self, position: Position) {
+  require position <= @modules().size
+
+  @reach = position
+}
+
+fn Bus.report_on(edit self, walk: Walk) -> Report {
   Report.of(@layout.modules, walk, @tally.update(walk.statuses, @controller.return_errors))
 }
 

@@ -276,3 +276,38 @@ test "light noise doesn't hide which section is silent" (seed: u64) {
   cable.set_condition(5, :silent)
   expect bus.inspect(edit cable).fault == :silent(5)
 }
+
+test "recovery turns frames around ahead of a silent section, until it's mended" {
+  var cable = five_modules(), bus = Bus.discover(edit cable)
+  cable.set_condition(4, each(Condition.silent, :noisy(20)))
+  expect bus.listen(edit cable, 1).loss is not none
+  expect bus.recover(edit cable).fault == :silent(4)
+  expect bus.listen(edit cable, 2).absent() == [4, 5]
+  cable.set_condition(4, :sound)
+  expect bus.recover(edit cable).fault is none
+  expect bus.listen(edit cable, 3).absent().is_empty()
+}
+
+test "recovery gives a restarted module its window, but not a stranger" {
+  var cable = five_modules(), bus = Bus.discover(edit cable)
+  cable.replace(2, Identity { serial: 102, channels: 2 })
+  cable.replace(4, Identity { serial: 9, channels: 4 })
+  expect bus.listen(edit cable, 1).absent() == [2, 4]
+  expect bus.recover(edit cable).without_window.is_empty()
+  expect bus.listen(edit cable, 2).absent() == [4]
+}
+
+test "recovery says which modules it couldn't give a window" {
+  var cable = five_modules(), bus = Bus.discover(edit cable)
+  for position in [2, 4] { cable.replace(position, bus.modules()[position - 1]) }
+  var link = FailingCable { cable, frames_left: 6, section: 3, condition: :broken }
+  expect bus.recover(edit link).without_window == [4]
+}
+
+test "turning frames around ahead of noise saves the nearer modules" {
+  var cable = five_modules(), bus = Bus.discover(edit cable)
+  cable.set_condition(3, :noisy(300))
+  expect bus.listen(edit cable, 1).loss == :damaged
+  bus.turn_at(2)
+  expect bus.listen(edit cable, 2).absent() == [3, 4, 5]
+}
