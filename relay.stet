@@ -25,6 +25,9 @@ pub fn Relay.held(self) -> [u8] { @bytes[..@held_size] }
 // Takes the next bytes of a frame, puts those that are due out in `output`, and returns how many.
 pub fn Relay.shift(edit self, input: [u8], edit output: [u8]) -> Size {
   require output.size >= input.size
+  claim result <= input.size and @sent == old @sent + result
+  claim output[..result] + @held() == (old self).held() + input
+  claim @held().size == min((old self).held().size + input.size, 4)
 
   waiting = @held_size
   count = max(waiting + input.size - max_held, 0)

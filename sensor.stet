@@ -2,6 +2,9 @@
 //
 // Frames travel outbound from the vessel, are turned around, and return through the same modules.
 // Feed a module bytes as they arrive, one at a time or in bursts, and tell it when a frame ends.
+
+must only panic explicitly
+
 import crc
 import ./frame { Header, Identity, Offset, Status, body_start, header_size, status_size }
 import ./relay { Relay, max_held }
@@ -54,6 +57,7 @@ pub fn Module.set_carrier(edit self, has_carrier: Bool) { @has_carrier = has_car
 // frame that asks for this tick.
 pub fn Module.latch(edit self, tick: u64, samples: [Sample]) {
   require samples.size == @identity.channels
+  claim never allocates
 
   @latched = Latched { tick, bytes: window.encode(samples) }
 }
@@ -61,6 +65,18 @@ pub fn Module.latch(edit self, tick: u64, samples: [Sample]) {
 // Takes the next bytes of an outbound frame, and puts the bytes to send in `output`.
 pub fn Module.pass(edit self, input: [u8], edit output: [u8]) -> Sent {
   require output.size >= input.size
+  spec arrived = (old self).outbound.held() + input
+  spec first = old @outbound.sent
+
+  // Each byte leaves in its turn, and unchanged unless it's in one of this module's fields.
+  claim result.size <= input.size and @outbound.sent == first + result.size
+  claim @outbound.held() == arrived[result.size..] and @outbound.held().size <= 4
+  claim every i in 0..result.size {
+    output[i] == arrived[i] or is_bookkeeping(first + i) or (old self).is_in_window(first + i)
+  }
+
+  claim @assignment == old @assignment
+  claim never allocates
 
   start = @outbound.sent
   received = start + @outbound.held().size
@@ -75,6 +91,11 @@ pub fn Module.pass(edit self, input: [u8], edit output: [u8]) -> Sent {
 // Ends the outbound frame, and puts its last bytes in `output`, which needs room for four.
 pub fn Module.end(edit self, edit output: [u8]) -> Sent {
   require output.size >= max_held
+  claim result.size <= 4 and @outbound.held().is_empty()
+
+  // A damaged frame can't move a module's window.
+  claim @assignment == old @assignment or (old self).outbound.verdict() is :intact
+  claim never allocates
 
   if @passage.offered is some(offered) and @outbound.verdict() is :intact { @assignment = offered }
   sent = Sent { size: @outbound.close(@passage.checksum, edit output), route: @passage.route }
@@ -86,6 +107,9 @@ pub fn Module.end(edit self, edit output: [u8]) -> Sent {
 // returns how many. A frame that this module turned around itself doesn't come through here.
 pub fn Module.pass_back(edit self, input: [u8], edit output: [u8]) -> Size {
   require output.size >= input.size
+  claim result <= input.size and @returning.held().size <= 4
+  claim output[..result] + @returning.held() == (old self).returning.held() + input
+  claim never allocates
 
   @returning.shift(input, edit output)
 }
@@ -93,6 +117,8 @@ pub fn Module.pass_back(edit self, input: [u8], edit output: [u8]) -> Size {
 // Ends the returning frame, puts its last bytes in `output`, and returns how many.
 pub fn Module.end_back(edit self, edit output: [u8]) -> Size {
   require output.size >= max_held
+  claim result <= 4 and @returning.held().is_empty()
+  claim never allocates
 
   @returning.close(@returning.checksum, edit output)
 }
@@ -162,4 +188,13 @@ inline fn overlay(edit chunk: [u8], chunk_start: Size, field: [u8], field_start:
       field[from - field_start..to - field_start]
     )
   }
+}
+
+// The claims use the format's numbers as they're written in its description, and not its constants.
+
+// Whether a byte of a frame is in the hops or the status. `end` writes the checksum.
+spec fn is_bookkeeping(at: Int) -> Bool { at < 2 or 17 <= at < 31 }
+
+spec fn Module.is_in_window(self, at: Int) -> Bool {
+  @assignment is some(own) and 31 + own.offset <= at < 31 + own.offset + 1 + 3 * @identity.channels
 }
