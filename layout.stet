@@ -10,10 +10,16 @@ pub type Layout {
   // Where each window starts in a frame's body, and then where the last one ends.
   offsets: List<Offset>,
 } where offsets.size == modules.size + 1 and modules.size <= frame.max_modules
+  // Each window has room for a mark and three bytes a channel, and no two overlap.
+  claim every i, identity in @modules { @offsets[i + 1] == @offsets[i] + 1 + 3 * identity.channels }
+  claim every j in 0..@offsets.size {
+    every i in 0..j { @offsets[i] < @offsets[j] }
+  }
 
 // Packs the windows in the modules' order.
 pub fn Layout.new(take modules: List<Identity>) -> Layout {
   require modules.size <= frame.max_modules
+  claim result.modules == old modules
 
   var offsets: List<Offset> = [0], end = 0, id = u32(0)
   for identity in modules {
@@ -40,4 +46,10 @@ pub fn Layout.end(self, position: Position) -> Offset {
   require position <= @modules.size
 
   @offsets[position]
+}
+
+pub proof fn windows_are_apart(layout: Layout, near: Position, far: Position) {
+  require near < far <= layout.modules.size
+  claim layout.start(near) + 1 + 3 * layout.modules[near - 1].channels <= layout.start(far)
+  claim layout.start(far) + 1 + 3 * layout.modules[far - 1].channels <= layout.body_size()
 }

@@ -22,6 +22,9 @@ pub fn Relay.new() -> Relay { Relay {} }
 // The bytes that have come in and not yet gone out.
 pub fn Relay.held(self) -> [u8] { @bytes[..@held_size] }
 
+// How many bytes of this frame have come in.
+pub fn Relay.received(self) -> Int { @sent + @held_size }
+
 // Takes the next bytes of a frame, puts those that are due out in `output`, and returns how many.
 pub fn Relay.shift(edit self, input: [u8], edit output: [u8]) -> Size {
   require output.size >= input.size

@@ -46,6 +46,10 @@ pub type Module {
   returning: Relay = Relay.new(),
   passage: Passage = Passage {},
 }
+  // Samples only go in a frame whose header has passed, and asked for them.
+  claim if @passage.samples is some(samples) {
+    @outbound.received() >= 17 and @is_asked_for(samples.tick)
+  }
 
 // Returns a module that has just been powered up.
 pub fn Module.new(identity: Identity) -> Module { Module { identity } }
@@ -57,6 +61,9 @@ pub fn Module.set_carrier(edit self, has_carrier: Bool) { @has_carrier = has_car
 // frame that asks for this tick.
 pub fn Module.latch(edit self, tick: u64, samples: [Sample]) {
   require samples.size == @identity.channels
+  claim @latched is some(latched)
+    and latched.tick == tick
+    and latched.bytes == window.encode(samples)
   claim never allocates
 
   @latched = Latched { tick, bytes: window.encode(samples) }
@@ -76,13 +83,27 @@ pub fn Module.pass(edit self, input: [u8], edit output: [u8]) -> Sent {
   }
 
   claim @assignment == old @assignment
+
+  // If it writes its window, that's with the samples that it had latched, which are then used up.
+  claim @passage.samples == old @passage.samples
+    or (@passage.samples == old @latched and @latched is none)
+  claim every i in 0..result.size {
+    if @assignment is some(own) and @is_in_window(first + i) {
+      output[i]
+        == if @passage.samples is some(samples) {
+          samples.bytes[first + i - 31 - own.offset]
+        } else {
+          arrived[i]
+        }
+    }
+  }
+
   claim never allocates
 
   start = @outbound.sent
-  received = start + @outbound.held().size
-  if received < header_size { @read_header(received, input) }
-
+  received = @outbound.received()
   size = @outbound.shift(input, edit output)
+  if received < header_size { @read_header(received, input) }
   @write_fields(start, edit output[..size])
   @passage.checksum = crc.crc32c(@passage.checksum, output[..size])
   Sent { size, route: @passage.route }
@@ -126,6 +147,7 @@ pub fn Module.end_back(edit self, edit output: [u8]) -> Size {
 // Notes the part of the header that `input` has, and makes each decision as soon as it can be made.
 fn Module.read_header(edit self, received: Size, input: [u8]) {
   require received < header_size
+  proved require @passage.samples is none and @outbound.received() == received + input.size
 
   end = min(received + input.size, header_size)
   @passage.header[received..end].copy_from(input[..end - received])
@@ -138,6 +160,8 @@ fn Module.read_header(edit self, received: Size, input: [u8]) {
 }
 
 fn Module.obey(edit self, header: Header) {
+  proved require @outbound.received() >= header_size and Header.decode(@passage.header) == header
+
   position = @passage.position()
   has_window = @assignment is some(own) and own.layout == header.layout and own.position == position
   if @passage.route is :back { @passage.status = @status(has_window).encode() }
@@ -197,4 +221,15 @@ spec fn is_bookkeeping(at: Int) -> Bool { at < 2 or 17 <= at < 31 }
 
 spec fn Module.is_in_window(self, at: Int) -> Bool {
   @assignment is some(own) and 31 + own.offset <= at < 31 + own.offset + 1 + 3 * @identity.channels
+}
+
+// Whether the passing frame collects this tick, in the layout and at the position of the module's
+// window.
+spec fn Module.is_asked_for(self, tick: u64) -> Bool {
+  header = @passage.header
+  @assignment is some(own)
+    and header[4] == 3
+    and header.load_le64(9) == tick
+    and header.load_le32(5) == own.layout
+    and header.load_le16(0) + 1 == own.position
 }

@@ -37,3 +37,9 @@ pub fn sample(bytes: [u8], channel: Size) -> Sample {
   // The load begins a byte early, and the shift drops that byte and extends the sign.
   i32.wrap(bytes.load_le32(sample_size * channel)) >> 8
 }
+
+pub proof fn samples_read_back(samples: [Sample], channel: Size) {
+  require channel < samples.size <= frame.max_channels
+  claim is_present(encode(samples))
+  claim sample(encode(samples)[..size(samples.size)], channel) == samples[channel]
+}
