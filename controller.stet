@@ -30,6 +30,8 @@ pub fn Controller.new(attempts: Attempts) -> Controller { Controller { attempts 
 
 // Sends one frame, once.
 pub fn Controller.send(edit self, edit link: any Link, header: Header, body_size: Size) -> Reply {
+  claim if result is :answered(answer) { is_answer_to(header, body_size, answer) }
+
   request = frame.blank(header, body_size)
   var reply = List<u8>()
   link.exchange(request, edit reply)
@@ -40,6 +42,15 @@ pub fn Controller.send(edit self, edit link: any Link, header: Header, body_size
   if verdict is :damaged { @return_errors = @return_errors +% 1 }
   @has_seen_damage = true
   :lost(:damaged)
+}
+
+// An answer is an undamaged frame of the right size, with the header that was sent.
+pub spec fn is_answer_to(header: Header, body_size: Size, answer: Answer) -> Bool {
+  answer.bytes.size == 31 + body_size + 4
+    and frame.verdict(answer.bytes) is :intact
+    and answer.bytes[2..17] == header.encode()[2..17]
+    and answer.reached == answer.bytes.load_le16(0)
+    and 1 <= answer.reached <= header.reach
 }
 
 fn match_reply(request: [u8], take reply: List<u8>) -> Reply {

@@ -38,6 +38,12 @@ pub fn Reading.has(self, position: Position) -> Bool {
 
 // Returns none if the module is absent, or has no such channel. Channels are numbered from 0.
 pub fn Reading.get(self, position: Position, channel: Size) -> Sample? {
+  claim (result is not none)
+    == (@is_marked(position) and channel < @layout.modules[position - 1].channels)
+  claim if result is some(sample) {
+    sample == @number_at(31 + @layout.start(position) + 1 + 3 * channel)
+  }
+
   if not @has(position) or channel >= @layout.modules[position - 1].channels { return none }
   window.sample(@window(position), channel)
 }
@@ -71,4 +77,24 @@ fn Reading.window(self, position: Position) -> [u8] {
   require position <= @reached
 
   @bytes[body_start + @layout.start(position)..body_start + @layout.end(position)]
+}
+
+// Whether the frame got as far as a module, and came back with its window marked.
+spec fn Reading.is_marked(self, position: Position) -> Bool {
+  position <= @reached and @bytes[31 + @layout.start(position)] == 1
+}
+
+spec fn Reading.number_at(self, at: Int) -> Int {
+  unsigned = @bytes[at] + 256 * @bytes[at + 1] + 65_536 * @bytes[at + 2]
+  if unsigned < 1 << 23 { unsigned } else { unsigned - (1 << 24) }
+}
+
+// Whether the reading either has no samples, or is an undamaged frame that collected this tick.
+pub spec fn Reading.is_empty_or_from(self, tick: u64) -> Bool {
+  @reached == 0
+    or (frame.verdict(@bytes) is :intact
+      and @bytes[4] == 3
+      and @bytes.load_le64(9) == tick
+      and @bytes.load_le32(5) == @layout.id
+      and @bytes.load_le16(0) == @reached)
 }

@@ -54,6 +54,18 @@ internal fn Report.of(
   walk: Walk,
   take errors: List<SectionErrors>,
 ) -> Report {
+  // If the walk found just the modules that are ahead of a break, the report names the last of
+  // them.
+  spec count = walk.statuses.size
+  claim if count < discovered.size
+      and not walk.ends_in_silence
+      and every i, status in walk.statuses { status.identity == discovered[i] } {
+    result.fault == :broken(count + 1) and match result.last_reachable {
+      some(last) => last.position == count and count >= 1 and last.identity == discovered[count - 1]
+      none => count == 0
+    }
+  }
+
   var without_window = List<Int>()
   for index, status in walk.statuses {
     if discovered.get(index) == status.identity and not status.has_window {
