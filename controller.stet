@@ -1,4 +1,7 @@
 // The vessel's side of the protocol: it sends frames, and decides which replies to believe.
+
+must only panic explicitly
+
 import ./frame { Command, Header, Status, body_start, header_size, hops_size }
 import ./link { Link }
 

@@ -12,6 +12,9 @@
 //
 // The hops, the status and the checksum are the shared bookkeeping fields. There's no length field,
 // since the line itself signals where a frame ends.
+
+must only panic explicitly
+
 import crc
 
 pub const hops_size = 2

@@ -2,6 +2,9 @@
 //
 // The delay is as long as a checksum. So when the line signals the end of a frame, the bytes that
 // are still held are its checksum, and there's time to replace them.
+
+must only panic explicitly
+
 import crc
 import ./frame { Verdict }
 
@@ -48,7 +51,7 @@ pub fn Relay.shift(edit self, input: [u8], edit output: [u8]) -> Size {
   }
 
   @held_size = waiting + input.size - count
-  @sent += count
+  @sent = Size.of(@sent + count) else panic("a frame has run on for 2^56 bytes")
   @checksum = crc.crc32c(@checksum, output[..count])
   count
 }

@@ -1,6 +1,9 @@
 // A module's window in a frame: a mark, and then three bytes for each channel, lowest first.
 //
 // The vessel sends every window out as zeros, so one that nobody writes comes back marked absent.
+
+must only panic explicitly
+
 import ./frame { Channels }
 
 const sample_size = 3
