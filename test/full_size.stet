@@ -1,0 +1,43 @@
+// Runs a cable of the size that a survey tows, with the widest windows, and breaks every section of
+// it in turn.
+import chainbus { Bus, Cable, Identity, Sample }
+
+const module_count = 480
+
+fn sound(tick: Int, position: Int, channel: Int) -> Sample {
+  Sample((tick * 40_009 + position * 16 + channel) % (1 << 24) - (1 << 23))
+}
+
+fn check_samples(edit bus: Bus, edit cable: Cable, tick: Int, reachable: Int) {
+  cable.latch(u64(tick), (position, channel) => sound(tick, position, channel))
+  expected = List.filled_by(module_count * 16, index => {
+    position = index / 16 + 1
+    if position <= reachable { some(sound(tick, position, index % 16)) } else { none }
+  })
+
+  if bus.collect(edit cable, u64(tick)).samples() != expected {
+    panic("wrong samples at tick {tick}")
+  }
+}
+
+fn main() {
+  modules =
+    List.filled_by(module_count, index => Identity { serial: u32(9000 - index), channels: 16 })
+  var cable = Cable.new(modules), bus = Bus.discover(edit cable)
+  if bus.modules() != modules { panic("the modules are out of order") }
+
+  for section in 1..=module_count {
+    cable.set_condition(section, :broken)
+    check_samples(edit bus, edit cable, 2 * section, section - 1)
+    report = bus.inspect(edit cable)
+    is_exact = report.fault == :broken(section)
+      and report.errors.is_empty()
+      and report.last_reachable?.identity == modules.get(section - 2)
+    if not is_exact { panic("section {section} broke, but {report}") }
+
+    cable.set_condition(section, :sound)
+    check_samples(edit bus, edit cable, 2 * section + 1, module_count)
+  }
+
+  Console.print("each of {module_count} breaks was named exactly")
+}
