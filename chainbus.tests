@@ -311,3 +311,10 @@ test "turning frames around ahead of noise saves the nearer modules" {
   bus.turn_at(2)
   expect bus.listen(edit cable, 2).absent() == [3, 4, 5]
 }
+
+test "a vessel that starts again from tick 0 isn't given samples from before" {
+  var cable = five_modules(), bus = Bus.discover(edit cable)
+  cable.latch(0, (_, _) => Sample(-1))
+  bus = Bus.discover(edit cable)
+  expect bus.listen(edit cable, 0, stalled: 3).absent() == [3]
+}

@@ -82,7 +82,7 @@ pub fn Module.pass(edit self, input: [u8], edit output: [u8]) -> Sent {
     output[i] == arrived[i] or is_bookkeeping(first + i) or (old self).is_in_window(first + i)
   }
 
-  claim @assignment == old @assignment
+  claim @assignment == old @assignment and (@latched == old @latched or @latched is none)
 
   // If it writes its window, that's with the samples that it had latched, which are then used up.
   claim @passage.samples == old @passage.samples
@@ -116,9 +116,16 @@ pub fn Module.end(edit self, edit output: [u8]) -> Sent {
 
   // A damaged frame can't move a module's window.
   claim @assignment == old @assignment or (old self).outbound.verdict() is :intact
+  claim @latched == old @latched or @latched is none
   claim never allocates
 
-  if @passage.offered is some(offered) and @outbound.verdict() is :intact { @assignment = offered }
+  if @passage.offered is some(offered) and @outbound.verdict() is :intact {
+    @assignment = offered
+
+    // The vessel may have restarted, and be about to use the same ticks again.
+    @latched = none
+  }
+
   sent = Sent { size: @outbound.close(@passage.checksum, edit output), route: @passage.route }
   @passage = Passage {}
   sent
