@@ -70,9 +70,10 @@ fn match_reply(request: [u8], take reply: List<u8>) -> Reply {
   :answered(Answer { reached, status, bytes: reply })
 }
 
-// Sends a frame that has no windows, until it's answered or the attempts run out.
+// Sends a frame that has no windows, until it's answered, the carrier goes or the attempts run out.
 pub fn Controller.ask(edit self, edit link: any Link, header: Header) -> Answer? {
   for _ in 0..@attempts {
+    if not link.has_carrier() { break }
     if @send(edit link, header, 0) is :answered(answer) { return answer }
   }
 

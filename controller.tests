@@ -61,3 +61,10 @@ test "a walk ends just before a fault, even one that comes up as it goes" {
   expect walk.serials() == [101, 102, 103, 104][..section - 1]
   expect walk.ends_in_silence == (condition is :silent)
 }
+
+test "no time is spent waiting on a lead-in that has no carrier" {
+  var link = FailingCable { cable: five_modules(), frames_left: 2, section: 1, condition: :broken }
+  var controller = Controller.new(64)
+  expect controller.walk(edit link, 0, 99) == Walk { statuses: [], ends_in_silence: false }
+  expect link.frames_left == -1
+}
