@@ -16,3 +16,15 @@ SPEC.md is a short brief, so these were decided without the owner.
 5. After a single clean break, the report names the last reachable module exactly.
 6. A damaged frame is counted against the section that damaged it, and no other.
 7. A module holds at most 4 bytes of a passing frame, however long the frame is.
+
+## Other rules
+- A damaged frame is lost whole, and isn't sent again. Every module is absent for that tick.
+- Latching replaces a module's unsent samples, and taking a window drops them. So discover first, and then latch.
+- A dead module looks the same as a break in the section ahead of it.
+- A section is called silent if a probe through it fails 64 times (the `attempts` of `discover`), and it's the one behind the last module that answers at least half of its probes. So very heavy noise is reported as silence.
+- Discovery fails on a silent section, unless `up_to` stops it short.
+- A module that isn't the one discovered at its position stays absent until the chain is discovered again. A report gives that change as its fault, in place of any fault farther down.
+- A report's errors are those since the last report, or since discovery. Those of a module that's out of reach are reported when it answers again.
+- If a module restarts between two reports, or its 32-bit counter wraps, some of its errors may be missed.
+- A frame that's cut short by a break counts as damaged on that section.
+- `recover` undoes `turn_at`.
