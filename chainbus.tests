@@ -318,3 +318,13 @@ test "a vessel that starts again from tick 0 isn't given samples from before" {
   bus = Bus.discover(edit cable)
   expect bus.listen(edit cable, 0, stalled: 3).absent() == [3]
 }
+
+test "a failed discovery says why" {
+  failures = [DiscoveryFailed.no_modules, :silent(3), :not_assigned(4), :too_many_modules]
+  expect failures.map(failure => "{failure}") == [
+    "no module is connected",
+    "section 3 is silent",
+    "module 4 didn't take its window",
+    "the chain has more than 65534 modules",
+  ]
+}

@@ -114,6 +114,10 @@ pub fn Module.end(edit self, edit output: [u8]) -> Sent {
   require output.size >= max_held
   claim result.size <= 4 and @outbound.held().is_empty()
 
+  // The next frame starts from its first byte, and inherits no samples.
+  claim (old self).outbound.held().is_empty() or @outbound.sent == 0
+  claim @passage.samples is none
+
   // A damaged frame can't move a module's window.
   claim @assignment == old @assignment or (old self).outbound.verdict() is :intact
   claim @latched == old @latched or @latched is none
