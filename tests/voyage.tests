@@ -1,93 +1,194 @@
 // Runs a cable through generated mishaps, beside a model that knows nothing of frames. It uses only
 // what the package's users can.
-import chainbus { Bus, Cable, Condition, Identity, Sample }
+import chainbus { Bus, Cable, Condition, Fault, Identity, Report, Sample }
 
 const size = 4
 
 type Place = Int where 1 <= it <= size
 type State = sound | broken | silent
-type Step = set(Place, State) | restart(Place) | collect | stall(Place) | turn_at(Place) | recover
+
+type Step =
+  | set(Place, State)
+  | restart(Place)
+  | swap(Place, Place)
+  // Puts in a spare, which differs from the first module there in its serial or in its channels.
+  | replace(Place, Bool)
+  | turn_at(Place)
+  | collect
+  | stall(Place)
+  | inspect
+  | recover
+  | discover(Place)
 
 type Model {
   sections: [State; size] = [State.sound; size],
-  has_window: [Bool; size] = [true; size],
+  plugged: List<Identity>,
+  discovered: List<Identity>,
+  // The chain in which each module was given its window, or an empty list if it has none.
+  windows: List<List<Identity>>,
   reach: Int = size,
 }
 
 // How many modules are ahead of the first section that isn't sound.
 fn Model.reachable(self) -> Int { @sections.find_where(state => state is not :sound) else size }
 
-fn Model.ends_in(self) -> State? { @sections.get(@reachable()) }
+fn Model.ends_in_silence(self) -> Bool { @sections.get(@reachable()) == :silent }
 
-fn Model.hears(self, position: Place) -> Bool {
-  is_swallowed = @ends_in() == :silent and @reach > @reachable()
-  not is_swallowed and position <= min(@reach, @reachable()) and @has_window[position - 1]
+fn Model.is_in_place(self, position: Place) -> Bool {
+  @discovered.get(position - 1) == @plugged[position - 1]
+}
+
+fn Model.has_window(self, position: Place) -> Bool { @windows[position - 1] == @discovered }
+
+// The module that turns samples around, or 0 if they don't come back.
+fn Model.turner(self) -> Int {
+  if @ends_in_silence() and @reach > @reachable() { 0 } else { min(@reach, @reachable()) }
+}
+
+fn Model.fault(self) -> Fault? {
+  last = @reachable()
+  for position in 1..=last {
+    if not @is_in_place(position) { return :changed(position) }
+  }
+
+  if @ends_in_silence() { return :silent(last + 1) }
+  if last < @discovered.size { :broken(last + 1) } else { none }
+}
+
+// The modules that a recovery would give their windows back.
+fn Model.without_window(self) -> List<Int> {
+  List
+    .filled_by(@reachable(), index => Int(index + 1))
+    .filter(position => @is_in_place(position) and not @has_window(position))
 }
 
 fn identity(position: Place) -> Identity {
   Identity { serial: u32(50 - position), channels: position }
 }
 
-fn sound(tick: Int, position: Int, channel: Int) -> Sample {
-  Sample(tick * -1000 + position * 20 + channel)
+// No two hydrophones ever hear the same thing, and none hears the same thing twice.
+fn sound(moment: Int, position: Int, channel: Int) -> Sample {
+  Sample(moment * -1000 + position * 20 + channel)
 }
 
-fn check_samples(edit bus: Bus, edit cable: Cable, model: Model, tick: Int, stalled: Place?) {
-  cable.latch(u64(tick), (position, channel) => {
-    if stalled == position { none } else { sound(tick, position, channel) }
+// The ticks start again at each discovery, as if the vessel had restarted, but the moments don't.
+type Voyage { cable: Cable, bus: Bus, attempts: Int, model: Model, tick: u64 = 0, moment: Int = 0 }
+
+fn Voyage.new(is_bytewise: Bool, attempts: Int) -> Voyage {
+  plugged = List.filled_by(size, index => identity(index + 1))
+  var cable = Cable.new(plugged, if is_bytewise { 1 } else { 1000 })
+  bus = Bus.discover(edit cable, attempts: attempts)
+  model = Model { plugged, discovered: plugged, windows: List.filled(size, plugged) }
+  Voyage { cable, bus, attempts, model }
+}
+
+fn Voyage.run(edit self, step: Step) {
+  match step {
+    :set(section, state) => @set(section, state)
+    :restart(position) => @plug(position, @model.plugged[position - 1])
+    :swap(one, other) => {
+      moved = @model.plugged[one - 1]
+      @plug(one, @model.plugged[other - 1])
+      @plug(other, moved)
+    }
+    :replace(position, true) => @plug(position, Identity { ..identity(position), serial: 7 })
+    :replace(position, false) => @plug(position, Identity { ..identity(position), channels: 5 })
+    :turn_at(position) => {
+      @model.reach = min(position, @model.discovered.size)
+      @bus.turn_at(@model.reach)
+    }
+    :collect => @collect(none)
+    :stall(position) => @collect(position)
+    :inspect => @inspect()
+    :recover => @recover()
+    :discover(up_to) => @discover(up_to)
+  }
+}
+
+fn Voyage.set(edit self, section: Place, state: State) {
+  @model.sections[section - 1] = state
+  @cable.set_condition(section, match state {
+    :sound => Condition.sound
+    :broken => :broken
+    :silent => :silent
+  })
+}
+
+fn Voyage.plug(edit self, position: Place, module: Identity) {
+  @model.plugged[position - 1] = module
+  @model.windows[position - 1] = []
+  @cable.replace(position, module)
+}
+
+fn Voyage.collect(edit self, stalled: Place?) {
+  @tick += 1
+  @moment += 1
+  moment = @moment
+  @cable.latch(@tick, (position, channel) => {
+    if stalled == position { none } else { sound(moment, position, channel) }
   })
 
-  var expected = List<Sample?>()
-  for position in 1..=size {
-    is_heard = model.hears(position) and stalled != position
-    for channel in 0..position {
-      expected.push(if is_heard { sound(tick, position, channel) } else { none })
+  reading = @bus.collect(edit @cable, @tick)
+  turner = @model.turner()
+  expect reading.reached == turner and (reading.loss is none) == (turner > 0)
+
+  var samples = List<Sample?>(), absent = List<Int>()
+  for index, module in @model.discovered {
+    position = index + 1
+    is_heard = position <= turner and @model.has_window(position) and stalled != position
+    if not is_heard { absent.push(position) }
+    for channel in 0..module.channels {
+      samples.push(if is_heard { sound(moment, position, channel) } else { none })
     }
   }
 
-  expect bus.collect(edit cable, u64(tick)).samples() == expected
+  expect reading.samples() == samples and reading.absent().map(position => Int(position)) == absent
 }
 
-fn check_recovery(edit bus: Bus, edit cable: Cable, edit model: Model) {
-  report = bus.recover(edit cable)
-  last = model.reachable()
-  expect report.last_reachable?.identity == if last == 0 { none } else { identity(last) }
-  expect report.errors.is_empty() and report.without_window.is_empty()
-  expect report.fault == match model.ends_in() {
-    some(:broken) => :broken(last + 1)
-    some(:silent) => :silent(last + 1)
-    else => none
+fn Voyage.check(self, report: Report) {
+  last = @model.reachable()
+  expect (report.last_reachable?.position else 0) == last
+  expect report.last_reachable?.identity == @model.plugged.get(last - 1)
+  expect report.fault == @model.fault() and report.errors.is_empty()
+}
+
+fn Voyage.inspect(edit self) {
+  report = @bus.inspect(edit @cable)
+  @check(report)
+  expect report.without_window == @model.without_window()
+}
+
+fn Voyage.recover(edit self) {
+  report = @bus.recover(edit @cable)
+  @check(report)
+  expect report.without_window.is_empty()
+
+  edit model = @model
+  for position in model.without_window() { model.windows[position - 1] = model.discovered }
+  stops_short = model.ends_in_silence() and model.reachable() > 0
+  model.reach = min(if stops_short { model.reachable() } else { size }, model.discovered.size)
+  expect @bus.reach == model.reach
+}
+
+// The vessel keeps its old bus if a discovery fails.
+fn Voyage.discover(edit self, up_to: Place) {
+  found = min(up_to, @model.reachable())
+  is_silent = @model.ends_in_silence() and found < up_to
+  @bus = Bus.discover(edit @cable, up_to, @attempts) catch failure {
+    expect is_silent or found == 0
+    expect failure == if is_silent { :silent(found + 1) } else { :no_modules }
+    return
   }
 
-  model.has_window[..last].fill(true)
-  model.reach = if model.ends_in() == :silent and last > 0 { last } else { size }
+  expect not is_silent and @bus.modules() == @model.plugged[..found]
+  @tick = 0
+  edit model = @model
+  model.discovered = copy model.plugged[..found]
+  model.reach = found
+  for index in 0..found { model.windows[index] = model.discovered }
 }
 
 test "the bus agrees with the model" (steps: List<Step>, is_bytewise: Bool) {
-  identities = List.filled_by(size, index => identity(index + 1))
-  var cable = Cable.new(identities, if is_bytewise { 1 } else { 1000 }), model = Model {}
-  var bus = Bus.discover(edit cable, attempts: 1)
-  for tick, step in steps {
-    match step {
-      :set(section, state) => {
-        model.sections[section - 1] = state
-        cable.set_condition(section, match state {
-          :sound => Condition.sound
-          :broken => :broken
-          :silent => :silent
-        })
-      }
-      :restart(position) => {
-        model.has_window[position - 1] = false
-        cable.replace(position, identity(position))
-      }
-      :collect => check_samples(edit bus, edit cable, model, tick, none)
-      :stall(position) => check_samples(edit bus, edit cable, model, tick, position)
-      :turn_at(position) => {
-        model.reach = position
-        bus.turn_at(position)
-      }
-      :recover => check_recovery(edit bus, edit cable, edit model)
-    }
-  }
+  var voyage = Voyage.new(is_bytewise, attempts: 1)
+  for step in steps { voyage.run(step) }
 }
