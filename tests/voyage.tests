@@ -1,6 +1,7 @@
 // Runs a cable through generated mishaps, beside a model that knows nothing of frames. It uses only
 // what the package's users can.
-import chainbus { Bus, Cable, Condition, Fault, Identity, Report, Sample }
+import chainbus { Bus, Cable, Condition, Direction, Fault, Identity, Report, Sample }
+import ./ledger { Ledger }
 
 const size = 4
 
@@ -14,11 +15,16 @@ type Step =
   // Puts in a spare, which differs from the first module there in its serial or in its channels.
   | replace(Place, Bool)
   | turn_at(Place)
-  | collect
-  | stall(Place)
-  | inspect
-  | recover
-  | discover(Place)
+  | act(Action)
+
+// What the vessel does that sends frames.
+type Action = collect | stall(Place) | inspect | recover | discover(Place)
+
+// What happens to a sound section during one action. Where a glitch or a break comes is taken
+// modulo the length of the action's frames.
+type Mishap = glitch(Direction, u16) | noise | snap(u8)
+
+type Event = calm(Step) | rough(Action, Place, Mishap)
 
 type Model {
   sections: [State; size] = [State.sound; size],
@@ -72,11 +78,22 @@ fn sound(moment: Int, position: Int, channel: Int) -> Sample {
 }
 
 // The ticks start again at each discovery, as if the vessel had restarted, but the moments don't.
-type Voyage { cable: Cable, bus: Bus, attempts: Int, model: Model, tick: u64 = 0, moment: Int = 0 }
+type Voyage {
+  cable: Cable,
+  bus: Bus,
+  attempts: Int,
+  model: Model,
+  ledger: Ledger = Ledger.new(size),
+  tick: u64 = 0,
+  moment: Int = 0,
+}
 
-fn Voyage.new(is_bytewise: Bool, attempts: Int) -> Voyage {
+// Whether a mishap costs the next frame of samples.
+type Risk = safe | at_risk | doomed
+
+fn Voyage.new(is_bytewise: Bool, attempts: Int, seed: u64 = 0) -> Voyage {
   plugged = List.filled_by(size, index => identity(index + 1))
-  var cable = Cable.new(plugged, if is_bytewise { 1 } else { 1000 })
+  var cable = Cable.new(plugged, if is_bytewise { 1 } else { 1000 }, seed)
   bus = Bus.discover(edit cable, attempts: attempts)
   model = Model { plugged, discovered: plugged, windows: List.filled(size, plugged) }
   Voyage { cable, bus, attempts, model }
@@ -97,12 +114,63 @@ fn Voyage.run(edit self, step: Step) {
       @model.reach = min(position, @model.discovered.size)
       @bus.turn_at(@model.reach)
     }
-    :collect => @collect(none)
-    :stall(position) => @collect(position)
+    :act(action) => @act(action, :safe)
+  }
+}
+
+fn Voyage.act(edit self, action: Action, risk: Risk) {
+  match action {
+    :collect => @collect(none, risk)
+    :stall(position) => @collect(position, risk)
     :inspect => @inspect()
     :recover => @recover()
     :discover(up_to) => @discover(up_to)
   }
+}
+
+// Mends a section, and has a mishap strike it during an action. Short frames are sent again, so
+// only samples can be lost, and a report has to be the one that a calm cable would give.
+fn Voyage.weather(edit self, action: Action, section: Place, mishap: Mishap) {
+  @set(section, :sound)
+  is_collecting = action is :collect | :stall(_)
+  frame_size = if is_collecting { @bus.frame_size() } else { 35 }
+  farthest = match action {
+    :collect | :stall(_) => @model.reach
+    :inspect | :recover => size
+    :discover(up_to) => up_to
+  }
+
+  goes_out = section <= min(farthest, @model.reachable())
+  comes_back = goes_out and (not is_collecting or @model.turner() > 0)
+  match mishap {
+    :glitch(direction, bit) => {
+      @cable.set_condition(section, :glitch(direction, bit % (8 * frame_size)))
+      is_hit = if direction is :outbound { goes_out } else { comes_back }
+
+      // Damage on the way into the vessel is counted by the bus that sent the frame.
+      is_new_bus = action is :discover(_) and section == 1 and direction is :returning
+      if is_hit and not is_new_bus { @ledger.add(section, direction, 1, 1) }
+      @act(action, if is_hit { :doomed } else { :safe })
+    }
+    :noise => {
+      // This spoils about one probe in five, which is far too few to pass for silence.
+      @cable.set_condition(section, :noisy(3000))
+      if goes_out { @ledger.start_noise(section) }
+      @act(action, if goes_out { :at_risk } else { :safe })
+    }
+    :snap(bytes) => {
+      @cable.set_condition(section, :breaking(bytes % (2 * frame_size)))
+      if goes_out {
+        for direction in Direction.all { @ledger.add(section, direction, 0, 1) }
+        @model.sections[section - 1] = :broken
+      }
+
+      @act(action, if goes_out { :doomed } else { :safe })
+    }
+  }
+
+  @set(section, if mishap is :snap(_) { :broken } else { :sound })
+  @ledger.end_mishap()
 }
 
 fn Voyage.set(edit self, section: Place, state: State) {
@@ -117,10 +185,11 @@ fn Voyage.set(edit self, section: Place, state: State) {
 fn Voyage.plug(edit self, position: Place, module: Identity) {
   @model.plugged[position - 1] = module
   @model.windows[position - 1] = []
+  @ledger.restart(position)
   @cable.replace(position, module)
 }
 
-fn Voyage.collect(edit self, stalled: Place?) {
+fn Voyage.collect(edit self, stalled: Place?, risk: Risk) {
   @tick += 1
   @moment += 1
   moment = @moment
@@ -129,7 +198,8 @@ fn Voyage.collect(edit self, stalled: Place?) {
   })
 
   reading = @bus.collect(edit @cable, @tick)
-  turner = @model.turner()
+  is_lost = risk is :doomed or (risk is :at_risk and reading.loss is not none)
+  turner = if is_lost { 0 } else { @model.turner() }
   expect reading.reached == turner and (reading.loss is none) == (turner > 0)
 
   var samples = List<Sample?>(), absent = List<Int>()
@@ -145,11 +215,12 @@ fn Voyage.collect(edit self, stalled: Place?) {
   expect reading.samples() == samples and reading.absent().map(position => Int(position)) == absent
 }
 
-fn Voyage.check(self, report: Report) {
+fn Voyage.check(edit self, report: Report) {
   last = @model.reachable()
   expect (report.last_reachable?.position else 0) == last
   expect report.last_reachable?.identity == @model.plugged.get(last - 1)
-  expect report.fault == @model.fault() and report.errors.is_empty()
+  expect report.fault == @model.fault()
+  @ledger.settle(report.errors, last)
 }
 
 fn Voyage.inspect(edit self) {
@@ -182,13 +253,48 @@ fn Voyage.discover(edit self, up_to: Place) {
 
   expect not is_silent and @bus.modules() == @model.plugged[..found]
   @tick = 0
+  @ledger.discover(found)
   edit model = @model
   model.discovered = copy model.plugged[..found]
   model.reach = found
   for index in 0..found { model.windows[index] = model.discovered }
 }
 
+// Whatever has happened, a cable that's mended reports all that it owes, and then works again.
+fn Voyage.come_home(edit self) {
+  for section in 1..=size { @set(section, :sound) }
+  for action in [Action.recover, :collect, :inspect, :discover(size), :collect] {
+    @act(action, :safe)
+  }
+}
+
 test "the bus agrees with the model" (steps: List<Step>, is_bytewise: Bool) {
   var voyage = Voyage.new(is_bytewise, attempts: 1)
   for step in steps { voyage.run(step) }
+}
+
+test "it does so through glitches, noise and breaks in mid-frame" (
+  events: List<Event>,
+  is_bytewise: Bool,
+  seed: u64,
+) {
+  var voyage = Voyage.new(is_bytewise, attempts: 64, seed)
+  for event in events {
+    match event {
+      :calm(step) => voyage.run(step)
+      :rough(action, section, mishap) => voyage.weather(action, section, mishap)
+    }
+  }
+
+  voyage.come_home()
+}
+
+test "every mishap meets every action, after every other kind of trouble" {
+  var voyage = Voyage.new(each(false, true), attempts: 64)
+  voyage.run(each(Step.set(3, :broken), :set(3, :silent), :restart(2), :swap(2, 3), :turn_at(2)))
+  action = each(Action.collect, :inspect, :recover, :discover(2), :discover(size))
+  mishap = each(Mishap.glitch(:outbound, 17), :glitch(:returning, 270), :noise, :snap(3), :snap(50))
+  voyage.weather(action, each(Place(1), 2, 4), mishap)
+  voyage.act(:collect, :safe)
+  voyage.come_home()
 }
