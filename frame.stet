@@ -60,6 +60,8 @@ pub fn judge(computed: u32, received: u32) -> Verdict {
 
 // Judges a whole frame.
 pub fn verdict(bytes: [u8]) -> Verdict {
+  claim result == verdict_of(bytes)
+
   if bytes.size <= checksum_size { return :damaged }
   end = bytes.size - checksum_size
   judge(crc.crc32c(0, bytes[..end]), bytes.load_le32(end))
@@ -67,6 +69,12 @@ pub fn verdict(bytes: [u8]) -> Verdict {
 
 // Returns a frame as it leaves the vessel, with its status and all of its windows zeroed.
 pub fn blank(header: Header, body_size: Size) -> List<u8> {
+  claim result.size == 31 + body_size + 4 and verdict_of(result) is :intact
+  claim hops_in(result) == 0 and has_header(result, header)
+
+  // No window leaves the vessel with a mark or an old value in it.
+  claim every i in 17..31 + body_size { result[i] == 0 }
+
   end = body_start + body_size
   var bytes = List.filled(end + checksum_size, u8(0))
   bytes[..header_size].copy_from(header.encode())
@@ -87,6 +95,8 @@ pub fn reach(bytes: [u8]) -> u16 {
 }
 
 pub fn Header.encode(self) -> [u8; header_size] {
+  claim hops_in(result) == 0 and has_header(result, self)
+
   var bytes = [u8(0); header_size]
   bytes.store_le16(2, @reach)
   bytes.store_le32(5, @layout)
@@ -110,6 +120,9 @@ pub fn Header.encode(self) -> [u8; header_size] {
 }
 
 pub fn Header.decode(bytes: [u8; header_size]) -> Header? {
+  claim if result is some(header) { has_header(bytes, header) }
+  claim (result is not none) == is_understood(bytes)
+
   command: Command = match bytes[4] {
     1 => :probe(bytes.load_le64(9))
     2 => {
@@ -124,6 +137,8 @@ pub fn Header.decode(bytes: [u8; header_size]) -> Header? {
 }
 
 pub fn Status.encode(self) -> [u8; status_size] {
+  claim Status.decode(result) == self
+
   var bytes = [u8(0); status_size]
   bytes.store_le32(0, @identity.serial)
   bytes[4] = u8(@identity.channels)
@@ -136,11 +151,80 @@ pub fn Status.encode(self) -> [u8; status_size] {
 // Returns none if no module has filled the field in.
 pub fn Status.decode(bytes: [u8]) -> Status? {
   require bytes.size == status_size
+  claim (result is not none) == (1 <= bytes[4] <= 16)
+  claim if result is some(status) { has_identity(bytes, 0, status.identity) }
 
   Status {
     identity: Identity { serial: bytes.load_le32(0), channels: try Channels.of(bytes[4]) },
     has_window: bytes[5] == 1,
     outbound_errors: bytes.load_le32(6),
     return_errors: bytes.load_le32(10),
+  }
+}
+
+// The claims use the format's numbers as they're written in its description, and not its constants.
+
+pub spec fn number_in(bytes: [u8], at: Int, size: Int) -> Int {
+  require 0 <= at, 0 <= size, at + size <= bytes.size
+
+  little_endian(bytes[at..at + size])
+}
+
+pub spec fn hops_in(bytes: [u8]) -> Int {
+  require bytes.size >= 2
+
+  bytes[0] + 256 * bytes[1]
+}
+
+pub spec fn reach_in(bytes: [u8]) -> Int {
+  require bytes.size >= 4
+
+  bytes[2] + 256 * bytes[3]
+}
+
+pub spec fn has_identity(bytes: [u8], at: Int, identity: Identity) -> Bool {
+  0 <= at <= bytes.size - 5
+    and number_in(bytes, at, 4) == identity.serial
+    and bytes[at + 4] == identity.channels
+}
+
+// Whether a frame begins with this header, whatever its count of hops is.
+pub spec fn has_header(bytes: [u8], header: Header) -> Bool {
+  bytes.size >= 17
+    and reach_in(bytes) == header.reach
+    and number_in(bytes, 5, 4) == header.layout
+    and match header.command {
+      :probe(sequence) => bytes[4] == 1 and number_in(bytes, 9, 8) == sequence
+      :assign(identity, offset) =>
+        bytes[4] == 2 and has_identity(bytes, 9, identity) and number_in(bytes, 14, 3) == offset
+      :collect(tick) => bytes[4] == 3 and number_in(bytes, 9, 8) == tick
+    }
+}
+
+// Whether a frame begins with any header at all.
+pub spec fn is_understood(bytes: [u8]) -> Bool {
+  bytes.size >= 17 and (bytes[4] is 1 | 3 or (bytes[4] == 2 and 1 <= bytes[13] <= 16))
+}
+
+pub spec fn verdict_of(bytes: [u8]) -> Verdict {
+  if bytes.size <= 4 { return :damaged }
+  end = bytes.size - 4
+  computed = crc.crc32c_of(0, bytes[..end])
+  received = number_in(bytes, end, 4)
+  if received == computed { return :intact }
+  if received == (computed ^ 0x5a3c_96e1) { :flagged } else { :damaged }
+}
+
+// Damage to any one byte is always caught.
+pub proof fn damage_shows(bytes: [u8], at: Int, byte: u8) {
+  require verdict_of(bytes) is :intact, 0 <= at < bytes.size, byte != bytes[at]
+  claim verdict_of(bytes.with_item_at(at, byte)) is not :intact
+
+  end = bytes.size - 4
+  if at < end {
+    crc.crc32c_shows_change(0, bytes[..end], at, byte)
+    prove bytes.with_item_at(at, byte)[..end] == bytes[..end].with_item_at(at, byte)
+  } else {
+    prove bytes.with_item_at(at, byte)[..end] == bytes[..end]
   }
 }
