@@ -6,7 +6,7 @@
 must only panic explicitly
 
 import crc
-import ./frame { Verdict }
+import ./frame { Verdict, verdict_of }
 
 pub const max_held = frame.checksum_size
 
@@ -18,15 +18,30 @@ pub type Relay {
   pub readonly checksum: u32 = 0,
   // How many frames have arrived damaged without being flagged. It wraps.
   pub readonly errors: u32 = 0,
+  // The bytes of this frame that have been passed on, which a module has no room to keep.
+  pub readonly passed: ProofOnly<List<u8>> = proof_only([]),
 } where held_size <= max_held
+  claim @passed.size == @sent and (@sent == 0 or @held_size == 4)
+  claim @checksum == crc.crc32c_of(0, @passed)
 
-pub fn Relay.new() -> Relay { Relay {} }
+pub fn Relay.new() -> Relay {
+  claim result.arrived().is_empty() and result.errors == 0
+
+  Relay {}
+}
+
+// All the bytes of this frame that have come in.
+pub spec fn Relay.arrived(self) -> [u8] { @passed + @bytes[..@held_size] }
 
 // The bytes that have come in and not yet gone out.
 pub fn Relay.held(self) -> [u8] { @bytes[..@held_size] }
 
 // How many bytes of this frame have come in.
-pub fn Relay.received(self) -> Int { @sent + @held_size }
+pub fn Relay.received(self) -> Int {
+  claim result == @arrived().size
+
+  @sent + @held_size
+}
 
 // Takes the next bytes of a frame, puts those that are due out in `output`, and returns how many.
 pub fn Relay.shift(edit self, input: [u8], edit output: [u8]) -> Size {
@@ -34,6 +49,8 @@ pub fn Relay.shift(edit self, input: [u8], edit output: [u8]) -> Size {
   claim result <= input.size and @sent == old @sent + result
   claim output[..result] + @held() == (old self).held() + input
   claim @held().size == min((old self).held().size + input.size, 4)
+  claim @passed == old @passed + output[..result] and @arrived() == (old self).arrived() + input
+  claim @errors == old @errors
 
   waiting = @held_size
   count = max(waiting + input.size - max_held, 0)
@@ -53,11 +70,15 @@ pub fn Relay.shift(edit self, input: [u8], edit output: [u8]) -> Size {
   @held_size = waiting + input.size - count
   @sent = Size.of(@sent + count) else panic("a frame has run on for 2^56 bytes")
   @checksum = crc.crc32c(@checksum, output[..count])
+  proof frame.checksums_join(@passed, output[..count])
+  @passed = proof_only(@passed + output[..count])
   count
 }
 
 // Judges the frame, supposing that it ends here.
 pub fn Relay.verdict(self) -> Verdict {
+  claim result == verdict_of(@arrived())
+
   if @sent == 0 { :damaged } else { frame.judge(@checksum, @bytes.load_le32(0)) }
 }
 
@@ -65,6 +86,13 @@ pub fn Relay.verdict(self) -> Verdict {
 // of what was really sent on. A scrap too short for any of it to have left is dropped.
 pub fn Relay.close(edit self, outgoing: u32, edit output: [u8]) -> Size {
   require output.size >= max_held
+  spec arrived = (old self).arrived()
+  claim @arrived().is_empty() and result == if arrived.size > 4 { 4 } else { 0 }
+  claim @errors == count_after(old @errors, arrived)
+  claim if result > 0 {
+    frame.number_in(output, 0, 4)
+      == if verdict_of(arrived) is :intact { outgoing } else { outgoing ^ 0x5a3c_96e1 }
+  }
 
   if @held_size == 0 { return 0 }
   verdict = @verdict()
@@ -75,4 +103,11 @@ pub fn Relay.close(edit self, outgoing: u32, edit output: [u8]) -> Size {
   // A fresh checksum alone would make a damaged frame look good.
   output.store_le32(0, if verdict is :intact { outgoing } else { outgoing ^ frame.flag_bits })
   max_held
+}
+
+// A counter of errors, once a frame has arrived. One that's flagged has been counted already, and
+// an idle line isn't a frame.
+pub spec fn count_after(errors: u32, arrived: [u8]) -> Int {
+  is_new_damage = not arrived.is_empty() and verdict_of(arrived) is :damaged
+  if is_new_damage { (errors + 1) % (1 << 32) } else { errors }
 }

@@ -6,8 +6,11 @@
 must only panic explicitly
 
 import crc
-import ./frame { Header, Identity, Offset, Status, body_start, header_size, status_size }
-import ./relay { Relay, max_held }
+import ./frame {
+  Channels, Header, Identity, Offset, Status, Verdict, body_start, header_size, status_size,
+  verdict_of,
+}
+import ./relay { Relay, count_after, max_held }
 import ./window { Sample }
 
 // Where an outbound frame goes: toward the tail, or back to the vessel. It's `undecided` until the
@@ -35,6 +38,7 @@ type Passage {
   offered: Assignment? = none,
   // The checksum of the bytes that have left, as they left.
   checksum: u32 = 0,
+  left: ProofOnly<List<u8>> = proof_only([]),
 }
 
 pub type Module {
@@ -50,6 +54,9 @@ pub type Module {
   claim if @passage.samples is some(samples) {
     @outbound.received() >= 17 and @is_asked_for(samples.tick)
   }
+
+  claim @passage.left.size == @outbound.sent
+  claim @passage.checksum == crc.crc32c_of(0, @passage.left)
 
 // Returns a module that has just been powered up.
 pub fn Module.new(identity: Identity) -> Module { Module { identity } }
@@ -82,6 +89,9 @@ pub fn Module.pass(edit self, input: [u8], edit output: [u8]) -> Sent {
     output[i] == arrived[i] or is_bookkeeping(first + i) or (old self).is_in_window(first + i)
   }
 
+  claim @arrived() == (old self).arrived() + input
+  claim @left() == (old self).left() + output[..result.size]
+  claim @outbound.errors == old @outbound.errors and @returning == old @returning
   claim @assignment == old @assignment and (@latched == old @latched or @latched is none)
 
   // If it writes its window, that's with the samples that it had latched, which are then used up.
@@ -103,19 +113,38 @@ pub fn Module.pass(edit self, input: [u8], edit output: [u8]) -> Sent {
   start = @outbound.sent
   received = @outbound.received()
   size = @outbound.shift(input, edit output)
-  if received < header_size { @read_header(received, input) }
-  @write_fields(start, edit output[..size])
+  if received < header_size
+      and @passage.read_header(received, input, @has_carrier) is some(header) {
+    status = Status {
+      identity: @identity,
+      has_window: @assignment is some(own)
+        and own.layout == header.layout
+        and own.position == @passage.position(),
+      outbound_errors: @outbound.errors,
+      return_errors: @returning.errors,
+    }
+
+    @passage.obey(header, status, edit @latched)
+  }
+
+  @passage.write_fields(@assignment, @identity.channels, start, edit output[..size])
   @passage.checksum = crc.crc32c(@passage.checksum, output[..size])
+  proof frame.checksums_join(@passage.left, output[..size])
+  @passage.left = proof_only(@passage.left + output[..size])
   Sent { size, route: @passage.route }
 }
 
 // Ends the outbound frame, and puts its last bytes in `output`, which needs room for four.
 pub fn Module.end(edit self, edit output: [u8]) -> Sent {
   require output.size >= max_held
+  spec arrived = (old self).arrived()
   claim result.size <= 4 and @outbound.held().is_empty()
+  claim is_relayed(arrived, (old self).left() + output[..result.size])
+  claim @outbound.errors == count_after(old @outbound.errors, arrived)
+  claim @returning == old @returning
 
   // The next frame starts from its first byte, and inherits no samples.
-  claim (old self).outbound.held().is_empty() or @outbound.sent == 0
+  claim @arrived().is_empty() and @left().is_empty()
   claim @passage.samples is none
 
   // A damaged frame can't move a module's window.
@@ -131,6 +160,7 @@ pub fn Module.end(edit self, edit output: [u8]) -> Sent {
   }
 
   sent = Sent { size: @outbound.close(@passage.checksum, edit output), route: @passage.route }
+  proof if sent.size > 0 { frame.verdict_of_parts(@passage.left, output[..4]) }
   @passage = Passage {}
   sent
 }
@@ -141,6 +171,10 @@ pub fn Module.pass_back(edit self, input: [u8], edit output: [u8]) -> Size {
   require output.size >= input.size
   claim result <= input.size and @returning.held().size <= 4
   claim output[..result] + @returning.held() == (old self).returning.held() + input
+  claim @arrived_back() == (old self).arrived_back() + input
+  claim @left_back() == (old self).left_back() + output[..result]
+  claim @returning.errors == old @returning.errors
+  claim identical(self, Module { ..old self, returning: @returning })
   claim never allocates
 
   @returning.shift(input, edit output)
@@ -149,68 +183,61 @@ pub fn Module.pass_back(edit self, input: [u8], edit output: [u8]) -> Size {
 // Ends the returning frame, puts its last bytes in `output`, and returns how many.
 pub fn Module.end_back(edit self, edit output: [u8]) -> Size {
   require output.size >= max_held
-  claim result <= 4 and @returning.held().is_empty()
+  spec arrived = (old self).arrived_back()
+  claim result <= 4 and @returning.held().is_empty() and @arrived_back().is_empty()
+  claim is_relayed(arrived, (old self).left_back() + output[..result])
+  claim @returning.errors == count_after(old @returning.errors, arrived)
+  claim identical(self, Module { ..old self, returning: @returning })
   claim never allocates
 
-  @returning.close(@returning.checksum, edit output)
+  size = @returning.close(@returning.checksum, edit output)
+  proof if size > 0 { frame.verdict_of_parts(old @returning.passed, output[..4]) }
+  size
 }
 
-// Notes the part of the header that `input` has, and makes each decision as soon as it can be made.
-fn Module.read_header(edit self, received: Size, input: [u8]) {
+// Notes the part of the header that `input` has, and chooses the route as soon as that can be done.
+// Returns the header if it's now whole, and makes sense.
+fn Passage.read_header(edit self, received: Size, input: [u8], has_carrier: Bool) -> Header? {
   require received < header_size
-  proved require @passage.samples is none and @outbound.received() == received + input.size
 
   end = min(received + input.size, header_size)
-  @passage.header[received..end].copy_from(input[..end - received])
+  @header[received..end].copy_from(input[..end - received])
   if received <= max_held < end {
-    goes_on = @has_carrier and @passage.position() < frame.reach(@passage.header)
-    @passage.route = if goes_on { :onward } else { :back }
+    goes_on = has_carrier and @position() < frame.reach(@header)
+    @route = if goes_on { :onward } else { :back }
   }
 
-  if end == header_size and Header.decode(@passage.header) is some(header) { @obey(header) }
+  if end == header_size { Header.decode(@header) } else { none }
 }
 
-fn Module.obey(edit self, header: Header) {
-  proved require @outbound.received() >= header_size and Header.decode(@passage.header) == header
+fn Passage.obey(edit self, header: Header, status: Status, edit latched: Latched?) {
+  if @route is :back { @status = status.encode() }
 
-  position = @passage.position()
-  has_window = @assignment is some(own) and own.layout == header.layout and own.position == position
-  if @passage.route is :back { @passage.status = @status(has_window).encode() }
-
+  position = @position()
   match header.command {
     :probe(_) => {}
-    :assign(identity, offset) => if position == header.reach and identity == @identity {
-      @passage.offered = Assignment { layout: header.layout, position, offset }
+    :assign(identity, offset) => if position == header.reach and identity == status.identity {
+      @offered = Assignment { layout: header.layout, position, offset }
     }
-    :collect(tick) => if has_window and @latched?.tick == tick {
-      @passage.samples = @latched.take()
-    }
+    :collect(tick) => if status.has_window and latched?.tick == tick { @samples = latched.take() }
   }
 }
 
 fn Passage.position(self) -> Int { Int(frame.hops(@header)) + 1 }
 
-fn Module.status(self, has_window: Bool) -> Status {
-  Status {
-    identity: @identity,
-    has_window,
-    outbound_errors: @outbound.errors,
-    return_errors: @returning.errors,
-  }
-}
-
-// Writes this module's fields into `chunk`, which begins `start` bytes into the frame.
-fn Module.write_fields(self, start: Size, edit chunk: [u8]) {
+// Writes the module's fields into `chunk`, which begins `start` bytes into the frame.
+fn Passage.write_fields(
+  self,
+  assignment: Assignment?,
+  channels: Channels,
+  start: Size,
+  edit chunk: [u8],
+) {
   // Only a damaged frame has a count of hops that can wrap.
-  overlay(edit chunk, start, u16.wrap(@passage.position()).le_bytes(), 0)
-  if @passage.route is :back { overlay(edit chunk, start, @passage.status, header_size) }
-  if @passage.samples is some(samples) and @assignment is some(own) {
-    overlay(
-      edit chunk,
-      start,
-      samples.bytes[..window.size(@identity.channels)],
-      body_start + own.offset,
-    )
+  overlay(edit chunk, start, u16.wrap(@position()).le_bytes(), 0)
+  if @route is :back { overlay(edit chunk, start, @status, header_size) }
+  if @samples is some(samples) and assignment is some(own) {
+    overlay(edit chunk, start, samples.bytes[..window.size(channels)], body_start + own.offset)
   }
 }
 
@@ -226,6 +253,20 @@ inline fn overlay(edit chunk: [u8], chunk_start: Size, field: [u8], field_start:
 }
 
 // The claims use the format's numbers as they're written in its description, and not its constants.
+
+// All that has come in and gone out so far, of the outbound frame and of the returning one.
+pub spec fn Module.arrived(self) -> [u8] { @outbound.arrived() }
+pub spec fn Module.left(self) -> [u8] { @passage.left }
+pub spec fn Module.arrived_back(self) -> [u8] { @returning.arrived() }
+pub spec fn Module.left_back(self) -> [u8] { @returning.passed }
+
+// A whole frame leaves as long as it came, and is intact only if it came intact. Any other leaves
+// flagged, so that nobody counts it again. A scrap that's no longer than a checksum is dropped.
+pub spec fn is_relayed(arrived: [u8], left: [u8]) -> Bool {
+  if arrived.size <= 4 { return left.is_empty() }
+  left.size == arrived.size
+    and verdict_of(left) == if verdict_of(arrived) is :intact { Verdict.intact } else { :flagged }
+}
 
 // Whether a byte of a frame is in the hops or the status. `end` writes the checksum.
 spec fn is_bookkeeping(at: Int) -> Bool { at < 2 or 17 <= at < 31 }
