@@ -4,6 +4,7 @@ must only panic explicitly
 
 import ./frame { Command, Header, Status, body_start, header_size, hops_size }
 import ./link { Link }
+import ./relay
 
 // How many times a probe or an assignment is sent before the controller gives up on it.
 pub type Attempts = Int where it >= 1
@@ -38,6 +39,15 @@ pub fn Controller.send(edit self, edit link: any Link, header: Header, body_size
   request = frame.blank(header, body_size)
   var reply = List<u8>()
   link.exchange(request, edit reply)
+  @receive(request, reply)
+}
+
+fn Controller.receive(edit self, request: [u8], take reply: List<u8>) -> Reply {
+  require request.size >= body_start
+
+  // The vessel watches the lead-in as a module watches its own wires.
+  claim @return_errors == relay.count_after(old @return_errors, reply)
+
   if reply.is_empty() { return :lost(:no_reply) }
 
   verdict = frame.verdict(reply)
