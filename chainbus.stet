@@ -72,6 +72,9 @@ pub type Bus {
   // The position of the module that's told to turn samples around, if a break doesn't do it sooner.
   pub readonly reach: Position,
 } where reach <= layout.modules.size
+  // A bus keeps its layout, and has never offered a module any window but its own.
+  claim every method { identical(@layout, old @layout) }
+  claim every header in @controller.assignments { @layout.agrees_with(header) }
 
 // Numbers the modules by position, and gives each a window. To use the part of a cable that's ahead
 // of a silent section, pass the last good position as `up_to`. Here and later, each short frame is

@@ -28,14 +28,25 @@ pub type Controller {
   has_seen_damage: Bool = false,
   // How many replies were damaged on the lead-in, where there's no module to count them. It wraps.
   pub readonly return_errors: u32 = 0,
+  // The header of each frame that has been sent to assign a window.
+  pub readonly assignments: ProofOnly<List<Header>> = proof_only([]),
 }
+  claim every method except [send, ask] { @assignments == old @assignments }
 
-pub fn Controller.new(attempts: Attempts) -> Controller { Controller { attempts } }
+pub fn Controller.new(attempts: Attempts) -> Controller {
+  claim result.assignments.is_empty()
+
+  Controller { attempts }
+}
 
 // Sends one frame, once.
 pub fn Controller.send(edit self, edit link: any Link, header: Header, body_size: Size) -> Reply {
   claim if result is :answered(answer) { is_answer_to(header, body_size, answer) }
+  claim @assignments
+    == old @assignments + if header.command is :assign(_, _) { [header] } else { [] }
 
+  @assignments =
+    proof_only(@assignments + if header.command is :assign(_, _) { [header] } else { [] })
   request = frame.blank(header, body_size)
   var reply = List<u8>()
   link.exchange(request, edit reply)
@@ -82,6 +93,9 @@ fn match_reply(request: [u8], take reply: List<u8>) -> Reply {
 
 // Sends a frame that has no windows, until it's answered, the carrier goes or the attempts run out.
 pub fn Controller.ask(edit self, edit link: any Link, header: Header) -> Answer? {
+  claim if header.command is :probe(_) { @assignments == old @assignments }
+  claim every sent in @assignments { sent == header or (old @assignments).has(sent) }
+
   for _ in 0..@attempts {
     if not link.has_carrier() { break }
     if @send(edit link, header, 0) is :answered(answer) { return answer }
@@ -92,6 +106,8 @@ pub fn Controller.ask(edit self, edit link: any Link, header: Header) -> Answer?
 
 // Returns the latest answer, if at least half of the attempts get one.
 fn Controller.ask_repeatedly(edit self, edit link: any Link, header: Header) -> Answer? {
+  proved require header.command is :probe(_)
+
   var latest: Answer? = none, failures = 0
   for _ in 0..@attempts {
     match take @send(edit link, header, 0) {

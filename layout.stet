@@ -1,6 +1,6 @@
 // Which module is at each position, and where its window is.
 import crc
-import ./frame { Identity, Offset, Position }
+import ./frame { Header, Identity, Offset, Position }
 import ./window
 
 pub type Layout {
@@ -11,6 +11,7 @@ pub type Layout {
   offsets: List<Offset>,
 } where offsets.size == modules.size + 1 and modules.size <= frame.max_modules
   // Each window has room for a mark and three bytes a channel, and no two overlap.
+  claim @offsets[0] == 0
   claim every i, identity in @modules { @offsets[i + 1] == @offsets[i] + 1 + 3 * identity.channels }
   claim every j in 0..@offsets.size {
     every i in 0..j { @offsets[i] < @offsets[j] }
@@ -37,6 +38,7 @@ pub fn Layout.body_size(self) -> Offset { @offsets[@modules.size] }
 // Where a module's window starts in a frame's body.
 pub fn Layout.start(self, position: Position) -> Offset {
   require position <= @modules.size
+  claim result == @modules[..position - 1].sum(identity => 1 + 3 * identity.channels)
 
   @offsets[position - 1]
 }
@@ -44,8 +46,19 @@ pub fn Layout.start(self, position: Position) -> Offset {
 // Where the byte after a module's window is.
 pub fn Layout.end(self, position: Position) -> Offset {
   require position <= @modules.size
+  claim result == @start(position) + 1 + 3 * @modules[position - 1].channels
 
   @offsets[position]
+}
+
+// Whether a frame either assigns no window, or gives the module that was discovered at its reach
+// the window that this layout has for it.
+pub spec fn Layout.agrees_with(self, header: Header) -> Bool {
+  :assign(identity, offset) = header.command else return true
+  header.layout == @id
+    and 1 <= header.reach <= @modules.size
+    and identity == @modules[header.reach - 1]
+    and offset == @start(header.reach)
 }
 
 pub proof fn windows_are_apart(layout: Layout, near: Position, far: Position) {

@@ -21,7 +21,7 @@ pub type Route = undecided | onward | back
 pub data Sent { size: Size, route: Route }
 
 // A window is only good in the layout, and at the position, for which it was given.
-data Assignment { layout: u32, position: Int, offset: Offset }
+internal data Assignment { layout: u32, position: Int, offset: Offset }
 
 // The samples of one tick, ready to go in a window.
 data Latched { tick: u64, bytes: [u8; window.max_size] }
@@ -55,11 +55,29 @@ pub type Module {
     @outbound.received() >= 17 and @is_asked_for(samples.tick)
   }
 
+  // The header is noted as it arrived, and a window is on offer just if it gives this module one.
+  claim every i in 0..min(17, @arrived().size) { @passage.header[i] == @arrived()[i] }
+  claim match @passage.offered {
+    some(offered) => @arrived().size >= 17
+      and is_offer(@passage.header, @identity)
+      and offered.is_given_by(@passage.header)
+    none => @arrived().size < 17 or not is_offer(@passage.header, @identity)
+  }
+
   claim @passage.left.size == @outbound.sent
   claim @passage.checksum == crc.crc32c_of(0, @passage.left)
 
+  // Only a whole frame can give it a window, and only `latch` can give it samples.
+  claim every method except [end] { @assignment == old @assignment }
+  claim every method except [latch] { @latched == old @latched or @latched is none }
+  claim every method { @identity == old @identity }
+
 // Returns a module that has just been powered up.
-pub fn Module.new(identity: Identity) -> Module { Module { identity } }
+pub fn Module.new(identity: Identity) -> Module {
+  claim result.identity == identity and result.window() is none and result.latched is none
+
+  Module { identity }
+}
 
 // Says whether the next module toward the tail can be sensed. If not, this one turns frames around.
 pub fn Module.set_carrier(edit self, has_carrier: Bool) { @has_carrier = has_carrier }
@@ -92,7 +110,6 @@ pub fn Module.pass(edit self, input: [u8], edit output: [u8]) -> Sent {
   claim @arrived() == (old self).arrived() + input
   claim @left() == (old self).left() + output[..result.size]
   claim @outbound.errors == old @outbound.errors and @returning == old @returning
-  claim @assignment == old @assignment and (@latched == old @latched or @latched is none)
 
   // If it writes its window, that's with the samples that it had latched, which are then used up.
   claim @passage.samples == old @passage.samples
@@ -147,9 +164,13 @@ pub fn Module.end(edit self, edit output: [u8]) -> Sent {
   claim @arrived().is_empty() and @left().is_empty()
   claim @passage.samples is none
 
-  // A damaged frame can't move a module's window.
-  claim @assignment == old @assignment or (old self).outbound.verdict() is :intact
-  claim @latched == old @latched or @latched is none
+  // It takes the window that an undamaged frame gives it, and no other frame can move its window.
+  claim if verdict_of(arrived) is :intact and is_offer(arrived, @identity) {
+    @window() is some(own) and own.is_given_by(arrived) and @latched is none
+  } else {
+    @window() == (old self).window() and @latched == old @latched
+  }
+
   claim never allocates
 
   if @passage.offered is some(offered) and @outbound.verdict() is :intact {
@@ -255,14 +276,14 @@ inline fn overlay(edit chunk: [u8], chunk_start: Size, field: [u8], field_start:
 // The claims use the format's numbers as they're written in its description, and not its constants.
 
 // All that has come in and gone out so far, of the outbound frame and of the returning one.
-pub spec fn Module.arrived(self) -> [u8] { @outbound.arrived() }
-pub spec fn Module.left(self) -> [u8] { @passage.left }
-pub spec fn Module.arrived_back(self) -> [u8] { @returning.arrived() }
-pub spec fn Module.left_back(self) -> [u8] { @returning.passed }
+internal spec fn Module.arrived(self) -> [u8] { @outbound.arrived() }
+internal spec fn Module.left(self) -> [u8] { @passage.left }
+internal spec fn Module.arrived_back(self) -> [u8] { @returning.arrived() }
+internal spec fn Module.left_back(self) -> [u8] { @returning.passed }
 
 // A whole frame leaves as long as it came, and is intact only if it came intact. Any other leaves
 // flagged, so that nobody counts it again. A scrap that's no longer than a checksum is dropped.
-pub spec fn is_relayed(arrived: [u8], left: [u8]) -> Bool {
+internal spec fn is_relayed(arrived: [u8], left: [u8]) -> Bool {
   if arrived.size <= 4 { return left.is_empty() }
   left.size == arrived.size
     and verdict_of(left) == if verdict_of(arrived) is :intact { Verdict.intact } else { :flagged }
@@ -271,7 +292,24 @@ pub spec fn is_relayed(arrived: [u8], left: [u8]) -> Bool {
 // Whether a byte of a frame is in the hops or the status. `end` writes the checksum.
 spec fn is_bookkeeping(at: Int) -> Bool { at < 2 or 17 <= at < 31 }
 
-spec fn Module.is_in_window(self, at: Int) -> Bool {
+internal spec fn Module.window(self) -> Assignment? { @assignment }
+
+// Whether a frame assigns a window to this module, at the position where the module gets it.
+internal spec fn is_offer(bytes: [u8], identity: Identity) -> Bool {
+  bytes.size >= 17
+    and bytes[4] == 2
+    and frame.hops_in(bytes) + 1 == frame.reach_in(bytes)
+    and frame.has_identity(bytes, 9, identity)
+}
+
+internal spec fn Assignment.is_given_by(self, bytes: [u8]) -> Bool {
+  bytes.size >= 17
+    and @position == frame.reach_in(bytes)
+    and @layout == frame.number_in(bytes, 5, 4)
+    and @offset == frame.number_in(bytes, 14, 3)
+}
+
+internal spec fn Module.is_in_window(self, at: Int) -> Bool {
   @assignment is some(own) and 31 + own.offset <= at < 31 + own.offset + 1 + 3 * @identity.channels
 }
 

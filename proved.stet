@@ -1,0 +1,53 @@
+// Claims that join the vessel's side of the protocol to a module's. Nothing here is ever run.
+import ./frame { Header, Identity, has_header, verdict_of }
+import ./layout { Layout }
+import ./sensor { Module }
+
+// The position at which a module would write in this layout's frames, if it would at any.
+pub spec fn place_of(module: Module, layout: Layout) -> Int? {
+  own = try module.window()
+  if own.layout == layout.id { own.position } else { none }
+}
+
+// Whether a module either has no window in a layout, or has the one that's meant for it.
+pub spec fn fits(module: Module, layout: Layout) -> Bool {
+  position = place_of(module, layout) else return true
+  1 <= position <= layout.modules.size
+    and module.identity == layout.modules[position - 1]
+    and module.window()?.offset == layout.start(position)
+}
+
+pub fn a_new_module_fits(identity: Identity, layout: Layout) -> Module {
+  claim fits(result, layout)
+
+  Module.new(identity)
+}
+
+// Only `end` can move a module's window, and a bus only sends headers that its layout agrees with.
+// So a module goes on fitting, unless damage to a header gets past the checksum.
+pub fn a_module_goes_on_fitting(edit module: Module, layout: Layout, sent: Header) {
+  spec arrived = (old module).arrived()
+  claim if fits(old module, layout)
+      and layout.agrees_with(sent)
+      and (has_header(arrived, sent) or verdict_of(arrived) is not :intact) {
+    fits(module, layout)
+  }
+
+  var output = [u8(0); 4]
+  _ = module.end(edit output)
+}
+
+// The bytes that it may write are those that a reading credits to its position.
+pub proof fn a_module_writes_where_it_is_read(module: Module, layout: Layout, at: Int) {
+  require fits(module, layout)
+  claim if place_of(module, layout) is some(position) {
+    module.is_in_window(at) == (31 + layout.start(position) <= at < 31 + layout.end(position))
+  }
+}
+
+pub proof fn no_two_modules_share_a_byte(one: Module, other: Module, layout: Layout, at: Int) {
+  require fits(one, layout), fits(other, layout)
+  claim if place_of(one, layout) is some(here) and place_of(other, layout) is some(there) {
+    here == there or not (one.is_in_window(at) and other.is_in_window(at))
+  }
+}
