@@ -111,6 +111,7 @@ pub fn Bus.frame_size(self) -> Size { frame.body_start + @layout.body_size() + f
 // Sends one frame to collect the samples that the modules latched for this tick.
 pub fn Bus.collect(edit self, edit link: any Link, tick: u64) -> Reading {
   claim result.tick == tick and result.is_empty_or_from(tick)
+  claim result.is_laid_out_by(@layout)
 
   header = Header { reach: u16(@reach), layout: @layout.id, command: :collect(tick) }
   Reading.of(tick, @layout, @controller.send(edit link, header, @layout.body_size()))

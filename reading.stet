@@ -2,7 +2,7 @@
 //
 // A Reading is made from that frame's bytes and nothing else, so it has no old values to offer.
 import ./controller { Loss, Reply }
-import ./frame { Position, body_start }
+import ./frame { Identity, Position, body_start }
 import ./layout { Layout }
 import ./window { Sample }
 
@@ -17,8 +17,11 @@ pub type Reading {
 }
   where reached <= layout.modules.size
     and (reached == 0 or bytes.size >= body_start + layout.body_size())
+  claim (@reached == 0) == (@loss is not none)
 
 internal fn Reading.of(tick: u64, take layout: Frozen<Layout>, take reply: Reply) -> Reading {
+  proved require if reply is :answered(answer) { answer.reached >= 1 }
+
   match take reply {
     :answered(answer) => Reading {
       tick,
@@ -33,6 +36,8 @@ internal fn Reading.of(tick: u64, take layout: Frozen<Layout>, take reply: Reply
 
 // Whether the module at this position sent its samples for this tick.
 pub fn Reading.has(self, position: Position) -> Bool {
+  claim result == @is_marked(position)
+
   position <= @reached and window.is_present(@window(position))
 }
 
@@ -50,8 +55,13 @@ pub fn Reading.get(self, position: Position, channel: Size) -> Sample? {
 
 // One entry for each hydrophone that was discovered, nearest first, and none for an absent one.
 pub fn Reading.samples(self) -> List<Sample?> {
+  claim result.size == channels_in(@layout.modules)
+  claim @is_listed(result, @layout.modules.size)
+
   var samples = List<Sample?>()
   for index, identity in @layout.modules {
+    invariant samples.size == channels_in(@layout.modules[..index]) and @is_listed(samples, index)
+
     if @has(index + 1) {
       bytes = @window(index + 1)
       for channel in 0..identity.channels { samples.push(window.sample(bytes, channel)) }
@@ -65,6 +75,14 @@ pub fn Reading.samples(self) -> List<Sample?> {
 
 // The positions of the modules that were discovered, and sent no samples for this tick.
 pub fn Reading.absent(self) -> List<Position> {
+  claim every position: Position {
+    result.has(position) == (position <= @layout.modules.size and not @is_marked(position))
+  }
+
+  claim every j in 0..result.size {
+    every i in 0..j { result[i] < result[j] }
+  }
+
   var positions = List<Position>()
   for position in 1..=@layout.modules.size {
     if not @has(position) { positions.push(position) }
@@ -84,6 +102,19 @@ spec fn Reading.is_marked(self, position: Position) -> Bool {
   position <= @reached and @bytes[31 + @layout.start(position)] == 1
 }
 
+spec fn channels_in(modules: [Identity]) -> Int { modules.sum(identity => identity.channels) }
+
+// Whether a list has what `get` gives for each hydrophone of the first `count` modules, in order.
+spec fn Reading.is_listed(self, samples: [Sample?], count: Int) -> Bool {
+  count <= @layout.modules.size and every index in 0..count {
+    first = channels_in(@layout.modules[..index])
+    0 <= first <= samples.size - @layout.modules[index].channels
+      and every channel in 0..@layout.modules[index].channels {
+        samples[first + channel] == @get(index + 1, channel)
+      }
+  }
+}
+
 spec fn Reading.number_at(self, at: Int) -> Int {
   unsigned = @bytes[at] + 256 * @bytes[at + 1] + 65_536 * @bytes[at + 2]
   if unsigned < 1 << 23 { unsigned } else { unsigned - (1 << 24) }
@@ -92,9 +123,13 @@ spec fn Reading.number_at(self, at: Int) -> Int {
 // Whether the reading either has no samples, or is an undamaged frame that collected this tick.
 pub spec fn Reading.is_empty_or_from(self, tick: u64) -> Bool {
   @reached == 0
-    or (frame.verdict(@bytes) is :intact
+    or (frame.verdict_of(@bytes) is :intact
       and @bytes[4] == 3
       and @bytes.load_le64(9) == tick
       and @bytes.load_le32(5) == @layout.id
       and @bytes.load_le16(0) == @reached)
+}
+
+internal spec fn Reading.is_laid_out_by(self, layout: Frozen<Layout>) -> Bool {
+  identical(@layout, layout)
 }
