@@ -81,6 +81,17 @@ pub type Bus {
 // sent up to `attempts` times.
 pub fn Bus.discover(edit link: any Link, up_to: Position? = none, attempts: Attempts = 64) -> Bus
     fails DiscoveryFailed {
+  // On a clean chain it finds every module in order, and only fails if there are none or too many.
+  claim if (old link).clean_chain() is some(chain) {
+    count = min(chain.size, up_to else 65_535)
+    link.clean_chain() == chain
+      and if 1 <= count <= 65_534 {
+        succeeds and result.modules() == chain[..count] and result.reach == count
+      } else {
+        fails
+      }
+  }
+
   var controller = Controller.new(attempts)
   walk = controller.walk(edit link, 0, up_to else frame.max_reach)
   if walk.statuses.size > frame.max_modules { fail :too_many_modules }
@@ -113,6 +124,11 @@ pub fn Bus.collect(edit self, edit link: any Link, tick: u64) -> Reading {
   claim result.tick == tick and result.is_empty_or_from(tick)
   claim result.is_laid_out_by(@layout)
 
+  // The last module ahead of a clean break turns the frame around, and the frame isn't lost.
+  claim if (old link).clean_chain() is some(chain) {
+    link.clean_chain() == chain and result.reached == min(@reach, chain.size)
+  }
+
   header = Header { reach: u16(@reach), layout: @layout.id, command: :collect(tick) }
   Reading.of(tick, @layout, @controller.send(edit link, header, @layout.body_size()))
 }
@@ -120,6 +136,10 @@ pub fn Bus.collect(edit self, edit link: any Link, tick: u64) -> Reading {
 // Probes each module in turn, with a short frame for each, and reports where the chain ends and
 // why.
 pub fn Bus.inspect(edit self, edit link: any Link) -> Report {
+  claim if (old link).clean_chain() is some(chain) and chain.size <= 65_534 {
+    link.clean_chain() == chain and result.describes(chain, @modules())
+  }
+
   @report_on(@controller.survey(edit link, @layout.id))
 }
 
@@ -127,9 +147,20 @@ pub fn Bus.inspect(edit self, edit link: any Link) -> Report {
 // windows get them back, and frames are turned around ahead of a silent section, or else allowed to
 // go all the way. Returns the report, without the modules that have their windows again.
 pub fn Bus.recover(edit self, edit link: any Link) -> Report {
+  claim if (old link).clean_chain() is some(chain) and chain.size <= 65_534 {
+    link.clean_chain() == chain
+      and result.describes(chain, @modules())
+      and result.without_window.is_empty()
+      and @reach == @modules().size
+  }
+
   walk = @controller.survey(edit link, @layout.id)
   var found = @report_on(walk)
-  found.without_window.retain(position => not @assign(edit link, position))
+  found.without_window.retain(position => {
+    invariant if (old link).clean_chain() is some(chain) { link.clean_chain() == chain }
+
+    not @assign(edit link, position)
+  })
 
   // A silent lead-in has no module ahead of it, so frames may as well go on being sent to the tail.
   stops_short = walk.ends_in_silence and 1 <= walk.statuses.size < @layout.modules.size
@@ -153,6 +184,10 @@ fn Bus.report_on(edit self, walk: Walk) -> Report {
 // it passed the module, so there's no separate acknowledgment.
 fn Bus.assign(edit self, edit link: any Link, position: Position) -> Bool {
   require position <= @layout.modules.size
+  claim if (old link).clean_chain() is some(chain) {
+    link.clean_chain() == chain
+      and result == (chain.get(position - 1) == @layout.modules[position - 1])
+  }
 
   identity = @layout.modules[position - 1]
   command = frame.Command.assign(identity, @layout.start(position))

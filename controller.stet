@@ -2,7 +2,7 @@
 
 must only panic explicitly
 
-import ./frame { Command, Header, Status, body_start, header_size, hops_size }
+import ./frame { Command, Header, Identity, Status, body_start, header_size, hops_size }
 import ./link { Link }
 import ./relay
 
@@ -42,6 +42,16 @@ pub fn Controller.new(attempts: Attempts) -> Controller {
 // Sends one frame, once.
 pub fn Controller.send(edit self, edit link: any Link, header: Header, body_size: Size) -> Reply {
   claim if result is :answered(answer) { is_answer_to(header, body_size, answer) }
+  claim if (old link).clean_chain() is some(chain) {
+    link.clean_chain() == chain
+      and if header.reach >= 1 {
+        match result {
+          :answered(answer) => is_answer_from(chain, header, answer)
+          :lost(_) => chain.is_empty()
+        }
+      }
+  }
+
   claim @assignments
     == old @assignments + if header.command is :assign(_, _) { [header] } else { [] }
 
@@ -77,6 +87,20 @@ pub spec fn is_answer_to(header: Header, body_size: Size, answer: Answer) -> Boo
     and 1 <= answer.reached <= header.reach
 }
 
+// On a clean chain, it's from the module at the frame's reach, or else from the last one.
+pub spec fn is_answer_from(chain: [Identity], header: Header, answer: Answer) -> Bool {
+  1 <= answer.reached
+    and answer.reached == min(header.reach, chain.size)
+    and answer.status.identity == chain[answer.reached - 1]
+}
+
+// Whether a walk found the modules of a clean chain, as far as it was asked to go, and no others.
+pub spec fn Walk.finds(self, chain: [Identity], up_to: Int) -> Bool {
+  not @ends_in_silence
+    and @statuses.size == min(chain.size, up_to)
+    and every i, status in @statuses { status.identity == chain[i] }
+}
+
 fn match_reply(request: [u8], take reply: List<u8>) -> Reply {
   require request.size >= body_start
 
@@ -95,6 +119,15 @@ fn match_reply(request: [u8], take reply: List<u8>) -> Reply {
 pub fn Controller.ask(edit self, edit link: any Link, header: Header) -> Answer? {
   claim if header.command is :probe(_) { @assignments == old @assignments }
   claim every sent in @assignments { sent == header or (old @assignments).has(sent) }
+  claim if (old link).clean_chain() is some(chain) {
+    link.clean_chain() == chain
+      and if header.reach >= 1 {
+        match result {
+          some(answer) => is_answer_from(chain, header, answer)
+          none => chain.is_empty()
+        }
+      }
+  }
 
   for _ in 0..@attempts {
     if not link.has_carrier() { break }
@@ -131,6 +164,10 @@ fn Controller.next_probe(edit self, layout: u32, reach: Size) -> Header {
 // Walks the whole chain. A walk reads the near counters before it sends the far probes, so if any
 // of those were damaged, it takes a second walk to see where.
 pub fn Controller.survey(edit self, edit link: any Link, layout: u32) -> Walk {
+  claim if (old link).clean_chain() is some(chain) {
+    link.clean_chain() == chain and result.finds(chain, 65_535)
+  }
+
   @has_seen_damage = false
   first = @walk(edit link, layout, frame.max_reach)
   if @has_seen_damage { @walk(edit link, layout, frame.max_reach) } else { first }
@@ -139,6 +176,9 @@ pub fn Controller.survey(edit self, edit link: any Link, layout: u32) -> Walk {
 // Probes one position farther each time, until the chain ends or `up_to` modules have answered.
 pub fn Controller.walk(edit self, edit link: any Link, layout: u32, up_to: Size) -> Walk {
   require up_to <= frame.max_reach
+  claim if (old link).clean_chain() is some(chain) {
+    link.clean_chain() == chain and result.finds(chain, up_to)
+  }
 
   var statuses = List<Status>()
   for reach in 1..=up_to {

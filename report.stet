@@ -66,6 +66,18 @@ internal fn Report.of(
     }
   }
 
+  claim every chain: List<Identity> {
+    if chain.size <= 65_534 and walk.finds(chain, 65_535) { result.describes(chain, discovered) }
+  }
+
+  // Only a module that's where it was discovered is ever listed to be given its window back.
+  claim every position in result.without_window {
+    1 <= position <= min(count, discovered.size)
+      and walk.statuses[position - 1].identity == discovered[position - 1]
+  }
+
+  claim result.errors == errors
+
   var without_window = List<Int>()
   for index, status in walk.statuses {
     if discovered.get(index) == status.identity and not status.has_window {
@@ -91,4 +103,25 @@ fn nearest_fault(discovered: [Identity], walk: Walk) -> Fault? {
   reached = walk.statuses.size
   if walk.ends_in_silence { return :silent(reached + 1) }
   if reached < discovered.size { :broken(reached + 1) } else { none }
+}
+
+// Whether a report is right about a cable that's sound as far as these modules go. It names the
+// last of them, and if that's short of the tail that was discovered, the break just behind it.
+pub spec fn Report.describes(self, chain: [Identity], discovered: [Identity]) -> Bool {
+  names_the_last = match @last_reachable {
+    some(last) => last.position == chain.size and last.identity == chain.last()
+    none => chain.is_empty()
+  }
+
+  names_the_last
+    and if chain == discovered {
+      @fault is none
+    } else if chain.is_prefix_of(discovered) {
+      @fault is some(:broken(section)) and section == chain.size + 1
+    } else {
+      @fault is some(:changed(position))
+        and 1 <= position <= chain.size
+        and chain[..position - 1].is_prefix_of(discovered)
+        and not chain[..position].is_prefix_of(discovered)
+    }
 }
