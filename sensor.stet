@@ -66,6 +66,14 @@ pub type Module {
 
   claim @passage.left.size == @outbound.sent
   claim @passage.checksum == crc.crc32c_of(0, @passage.left)
+  claim (@route() is :undecided) == (@arrived().size <= 4)
+
+  // The header leaves with one more hop, and a frame that's turned around says who did that.
+  claim if not @left().is_empty() { is_headed(@left(), @passage.header, @passage.position()) }
+  claim if @route() is :back and @arrived().size >= 17 and frame.is_understood(@passage.header) {
+    frame.has_identity(@passage.status, 0, @identity)
+      and every i in 17..min(31, @left().size) { @left()[i] == @passage.status[i - 17] }
+  }
 
   // Only a whole frame can give it a window, and only `latch` can give it samples.
   claim every method except [end] { @assignment == old @assignment }
@@ -75,6 +83,7 @@ pub type Module {
 // Returns a module that has just been powered up.
 pub fn Module.new(identity: Identity) -> Module {
   claim result.identity == identity and result.window() is none and result.latched is none
+  claim result.arrived().is_empty() and result.arrived_back().is_empty()
 
   Module { identity }
 }
@@ -110,6 +119,24 @@ pub fn Module.pass(edit self, input: [u8], edit output: [u8]) -> Sent {
   claim @arrived() == (old self).arrived() + input
   claim @left() == (old self).left() + output[..result.size]
   claim @outbound.errors == old @outbound.errors and @returning == old @returning
+
+  // It turns a frame around at the frame's reach, or if it can't sense the next module.
+  claim result.route == @route() and @has_carrier == old @has_carrier
+  claim if (old self).route() is :undecided and @arrived().size > 4 {
+    (@route() is :onward)
+      == (@has_carrier and frame.hops_in(@arrived()) + 1 < frame.reach_in(@arrived()))
+  } else {
+    @route() == (old self).route()
+  }
+
+  // The status that it gives has its own counters, as they were when the header arrived.
+  claim if (old self).arrived().size < 17
+      and frame.is_understood(@arrived())
+      and @route() is :back {
+    Status.decode(@passage.status) is some(status)
+      and status.outbound_errors == @outbound.errors
+      and status.return_errors == @returning.errors
+  }
 
   // If it writes its window, that's with the samples that it had latched, which are then used up.
   claim @passage.samples == old @passage.samples
@@ -158,7 +185,7 @@ pub fn Module.end(edit self, edit output: [u8]) -> Sent {
   claim result.size <= 4 and @outbound.held().is_empty()
   claim is_relayed(arrived, (old self).left() + output[..result.size])
   claim @outbound.errors == count_after(old @outbound.errors, arrived)
-  claim @returning == old @returning
+  claim @returning == old @returning and result.route == (old self).route()
 
   // The next frame starts from its first byte, and inherits no samples.
   claim @arrived().is_empty() and @left().is_empty()
@@ -207,6 +234,7 @@ pub fn Module.end_back(edit self, edit output: [u8]) -> Size {
   spec arrived = (old self).arrived_back()
   claim result <= 4 and @returning.held().is_empty() and @arrived_back().is_empty()
   claim is_relayed(arrived, (old self).left_back() + output[..result])
+  claim if verdict_of(arrived) is :intact { (old self).left_back() + output[..result] == arrived }
   claim @returning.errors == count_after(old @returning.errors, arrived)
   claim identical(self, Module { ..old self, returning: @returning })
   claim never allocates
@@ -280,6 +308,19 @@ internal spec fn Module.arrived(self) -> [u8] { @outbound.arrived() }
 internal spec fn Module.left(self) -> [u8] { @passage.left }
 internal spec fn Module.arrived_back(self) -> [u8] { @returning.arrived() }
 internal spec fn Module.left_back(self) -> [u8] { @returning.passed }
+
+internal spec fn Module.route(self) -> Route { @passage.route }
+
+// Whether as much of a frame as there is has this header, but with this count of hops.
+internal spec fn is_headed(bytes: [u8], header: [u8], hops: Int) -> Bool {
+  header.size >= 17 and every i in 0..min(17, bytes.size) {
+    bytes[i] == match i {
+      0 => hops % 256
+      1 => hops / 256 % 256
+      else => header[i]
+    }
+  }
+}
 
 // A whole frame leaves as long as it came, and is intact only if it came intact. Any other leaves
 // flagged, so that nobody counts it again. A scrap that's no longer than a checksum is dropped.
