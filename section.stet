@@ -20,7 +20,7 @@ pub type Condition =
   | noisy(ErrorSpacing)
 
 pub type Section {
-  condition: Condition = :sound,
+  pub readonly condition: Condition = :sound,
   noise: random.Rng,
   // In a noisy section, how many bits will cross before the next error.
   clean_bits: Int = 0,
@@ -37,6 +37,13 @@ pub fn Section.has_carrier(self) -> Bool { @condition is not :broken }
 
 // Does its damage to the bytes, and returns how many of them get to the other end.
 pub fn Section.carry(edit self, direction: Direction, edit bytes: [u8]) -> Size {
+  claim result <= bytes.size
+  claim if old @condition is :sound {
+    @condition is :sound and result == bytes.size and bytes == old bytes
+  }
+
+  claim if old @condition is :broken { @condition is :broken and result == 0 }
+
   match @condition {
     :sound => bytes.size
     :broken | :silent => 0
