@@ -5,11 +5,11 @@
 part proofs/cable
 
 import random
-import ./frame { Identity, Position }
-import ./link { Link }
+import ./frame { Identity, Position, hops_in, reach_in, verdict_of }
+import ./link { Link, is_request }
 import ./relay { max_held }
 import ./section { Condition, Section }
-import ./sensor { Module }
+import ./sensor { Module, Sent, is_headed }
 import ./window { Sample }
 
 // How many bytes of a frame the vessel sends before the modules get to run.
@@ -25,6 +25,7 @@ pub type Cable { modules: List<Module>, sections: List<Section>, burst: Burst }
 // same seed gives the same noise.
 pub fn Cable.new(identities: [Identity], burst: Burst = 16_384, seed: u64 = 0) -> Cable {
   require identities.size <= frame.max_modules
+  claim Link.clean_chain(result) == identities
 
   Cable {
     modules: identities.map(identity => Module.new(identity)),
@@ -38,6 +39,11 @@ pub fn Cable.size(self) -> Size { @modules.size }
 
 pub fn Cable.set_condition(edit self, section: Position, condition: Condition) {
   require section <= @size()
+  claim if Link.clean_chain(old self) is some(chain)
+      and section <= chain.size
+      and condition is :broken {
+    Link.clean_chain(self) == chain[..section - 1]
+  }
 
   @sections[section - 1].set_condition(condition)
 }
@@ -64,6 +70,11 @@ pub fn Cable.latch(edit self, tick: u64, hear: fn(Position, Size) -> Sample?) {
 }
 
 pub Cable is Link {
+  spec fn clean_chain(self) -> List<Identity>? {
+    count = try clean_count(@sections)
+    @modules[..count].map(module => module.identity)
+  }
+
   fn has_carrier(self) -> Bool { has_carrier_at(@sections, 0) }
 
   fn exchange(edit self, request: [u8], edit reply: List<u8>) {
@@ -75,22 +86,67 @@ pub Cable is Link {
 
     // The index of the farthest module that the frame has got to.
     spec var front = 0
+    spec reached = reached_by(request, @sections)
+    spec is_watched = reached >= 1 and reply.is_empty()
     while start < request.size {
       invariant 0 <= start <= request.size and 0 <= front < @modules.size
       invariant is_same_cable(old @modules, old @sections, @modules, @sections)
-      invariant is_clear_behind(@modules, front)
+      invariant has_got_to(@modules, front)
       invariant if start == 0 or start == request.size {
         front == 0 and @modules[0].arrived().is_empty()
       }
 
-      invariant @modules[front].route() is not :onward
-      invariant every i in 0..front { @modules[i].route() is :onward }
+      invariant if clean_count(old @sections) == 0 { reply == old reply }
+      invariant if is_watched and start < request.size {
+        @modules[0].arrived() == request[..start]
+          and is_flowing_out(@modules, reached)
+          and is_flowing_home(@modules, front, @modules[front].left(), reply)
+      }
 
+      invariant if is_watched and start == request.size {
+        is_turned(reply, request, reached, (old @modules)[reached - 1].identity)
+      }
+
+      proof count_is_kept(old @modules, old @sections, @modules, @sections)
+      spec before = @modules
       size = min(@burst, request.size - start)
       is_last = start + size == request.size
       bytes[..size].copy_from(request[start..start + size])
-      (turn, turned_size) =
-        carry_out(edit @modules, edit @sections, edit bytes, edit spare, size, is_last)
+      prove if is_watched {
+        @modules[0].arrived() + bytes[..size] == request[..start + size]
+      }
+
+      prove if is_watched { is_copy_of(request, request[..start + size], 0, is_last) }
+      prove if is_watched { reached_by(request, @sections) == reached }
+      (turn, turned_size) = carry_out(
+        edit @modules,
+        edit @sections,
+        edit bytes,
+        edit spare,
+        size,
+        is_last,
+        proof_only(request),
+      )
+      proof front_moves_on(before, @modules, front, turn, is_last, reply)
+      spec turned = before[turn].left() + bytes[..turned_size]
+      prove if is_watched { is_flowing_home(@modules, turn, before[turn].left(), reply) }
+      prove if is_watched {
+        turn < reached and every i in 0..=turn { @sections[i].condition is :sound }
+      }
+
+      prove if is_watched and is_last {
+        is_turned(turned, request, reached, (old @modules)[reached - 1].identity)
+      }
+
+      prove if is_watched and not is_last {
+        @modules[turn].left() == turned
+          and is_flowing_out(@modules, reached)
+          and @modules[0].arrived() == request[..start + size]
+      }
+
+      spec coming_back = taken_in(@modules, turn) + bytes[..turned_size]
+      prove if is_watched and turn > 0 { coming_back == turned }
+      prove if is_watched and is_last and turn > 0 { verdict_of(coming_back) is :intact }
       returned_size = carry_back(
         edit @modules,
         edit @sections,
@@ -101,9 +157,13 @@ pub Cable is Link {
         turn,
       )
       reply.extend(bytes[..returned_size])
+      prove if is_watched and is_last { reply == turned }
+      prove if is_watched and not is_last { is_flowing_home(@modules, turn, turned, reply) }
       start += size
       spec front = if is_last { 0 } else { turn }
     }
+
+    proof count_is_kept(old @modules, old @sections, @modules, @sections)
   }
 }
 
@@ -120,11 +180,30 @@ fn carry_out(
   edit spare: List<u8>,
   burst_size: Size,
   is_last: Bool,
+  request: ProofOnly<List<u8>>,
 ) -> (Size, Size) {
-  require sections.size == modules.size
+  require sections.size == modules.size, 0 < modules.size, burst_size <= bytes.size
+  spec reached = reached_by(request, old sections)
+  spec sent_so_far = (old modules)[0].arrived() + (old bytes)[..burst_size]
+  spec is_watched = reached >= 1
+    and is_flowing_out(old modules, reached)
+    and is_copy_of(request, sent_so_far, 0, is_last)
+
   claim is_same_cable(old modules, old sections, modules, sections)
   claim result.0 < modules.size and (old modules)[result.0].route() is not :onward
   claim has_carried_out(old modules, modules, result.0, is_last)
+  claim result.1 <= bytes.size
+  claim if is_watched {
+    turned = (old modules)[result.0].left() + bytes[..result.1]
+    result.0 < reached
+      and if is_last {
+        is_turned(turned, request, reached, (old modules)[reached - 1].identity)
+      } else {
+        modules[0].arrived() == sent_so_far
+          and is_flowing_out(modules, reached)
+          and modules[result.0].left() == turned
+      }
+  }
 
   var size = burst_size, index = 0
   loop {
@@ -133,18 +212,86 @@ fn carry_out(
     invariant is_same_cable(old modules, old sections, modules, sections)
     invariant every i in index..modules.size { identical(modules[i], (old modules)[i]) }
     invariant every i in 0..index { has_sent_onward((old modules)[i], modules[i], is_last) }
+    invariant size <= bytes.size
+    invariant if is_watched {
+      index < reached
+        and is_copy_of(request, modules[index].arrived() + bytes[..size], index, is_last)
+    }
+
+    invariant if is_watched and not is_last {
+      every i in 0..=index {
+        (if i == index { modules[i].arrived() + bytes[..size] } else { modules[i].arrived() })
+          == if i == 0 { sent_so_far } else { modules[i - 1].left() }
+      }
+    }
 
     size = sections[index].carry(:outbound, edit bytes[..size])
     has_carrier = has_carrier_at(sections, index + 1)
-    edit module = modules[index]
-    module.set_carrier(has_carrier)
-    sent = module.pass(bytes[..size], edit spare)
+    spec flow = modules[index].arrived() + bytes[..size]
+    spec left = modules[index].left()
+    prove if is_watched { is_copy_of(request, flow, index, is_last) }
+    prove if is_watched {
+      (index + 1 < reached) == (has_carrier and index + 1 < reach_in(request))
+    }
+
+    sent = step_out(edit modules[index], has_carrier, bytes[..size], edit spare, is_last)
     size = sent.size
-    if is_last { size += module.end(edit spare[size..]).size }
+    proof if is_watched {
+      one_hop_on(request, flow, left + spare[..size], index, is_last)
+    }
+
+    prove if is_watched and sent.route is not :undecided {
+      (sent.route is :onward) == (index + 1 < reached)
+    }
+
     swap(edit bytes, edit spare)
     if sent.route is not :onward { return (index, size) }
     index += 1
   }
+}
+
+// Gives a module a burst of an outbound frame, and then ends the frame if that was its last.
+fn step_out(
+  edit module: Module,
+  has_carrier: Bool,
+  input: [u8],
+  edit output: [u8],
+  is_last: Bool,
+) -> Sent {
+  spec arrived = (old module).arrived() + input
+  claim module.identity == old module.identity and is_same_back(old module, module)
+  claim (result.route is :undecided) == (arrived.size <= 4)
+  claim if (old module).route() is :undecided and arrived.size > 4 {
+    (result.route is :onward) == (has_carrier and hops_in(arrived) + 1 < reach_in(arrived))
+  } else {
+    result.route == (old module).route()
+  }
+
+  claim result.size <= output.size
+  claim is_passed_on(arrived, (old module).left() + output[..result.size], is_last)
+  claim if is_last {
+    module.arrived().is_empty()
+  } else {
+    module.arrived() == arrived
+      and module.left() == (old module).left() + output[..result.size]
+      and module.route() == result.route
+  }
+
+  claim if is_last
+      and result.route is :back
+      and arrived.size >= 35
+      and frame.is_understood(arrived) {
+    frame.has_identity((old module).left() + output[..result.size], 17, module.identity)
+  }
+
+  module.set_carrier(has_carrier)
+  sent = module.pass(input, edit output)
+  if not is_last { return sent }
+  spec left = module.left()
+  last = module.end(edit output[sent.size..])
+  prove (old module).left() + output[..sent.size + last.size]
+    == left + output[sent.size..][..last.size]
+  Sent { size: sent.size + last.size, route: sent.route }
 }
 
 // Carries a burst from the module at index `turn` to the vessel, and returns how many bytes arrive.
@@ -157,10 +304,26 @@ fn carry_back(
   is_last: Bool,
   turn: Size,
 ) -> Size {
-  require turn < modules.size, sections.size == modules.size
+  require turn < modules.size, sections.size == modules.size, burst_size <= bytes.size
+  spec turned = taken_in(old modules, turn) + (old bytes)[..burst_size]
+  spec is_watched = (every i in 0..=turn { (old sections)[i].condition is :sound })
+    and is_flowing_back(old modules, turn)
+    and (not is_last or turn == 0 or verdict_of(turned) is :intact)
+
   claim is_same_cable(old modules, old sections, modules, sections)
   claim every i in turn..modules.size { identical(modules[i], (old modules)[i]) }
   claim every i in 0..turn { has_sent_back((old modules)[i], modules[i], is_last) }
+  claim result <= bytes.size and if (old sections)[0].condition is :broken { result == 0 }
+  claim if is_watched {
+    delivered = given_out(old modules, turn) + bytes[..result]
+    if is_last or turn == 0 {
+      delivered == turned
+    } else {
+      is_flowing_back(modules, turn)
+        and taken_in(modules, turn) == turned
+        and given_out(modules, turn) == delivered
+    }
+  }
 
   var size = sections[turn].carry(:returning, edit bytes[..burst_size])
   for index in reverse 0..turn {
@@ -173,14 +336,41 @@ fn carry_back(
       }
     }
 
-    edit module = modules[index]
-    size = module.pass_back(bytes[..size], edit spare)
-    if is_last { size += module.end_back(edit spare[size..]) }
+    invariant size <= bytes.size and if (old sections)[index].condition is :broken { size == 0 }
+    invariant if is_watched {
+      if index == turn {
+        bytes[..size] == (old bytes)[..burst_size]
+      } else if is_last {
+        (old modules)[index].left_back() + bytes[..size] == turned
+      } else {
+        modules[index].left_back() == (old modules)[index].left_back() + bytes[..size]
+          and taken_in(modules, turn) == turned
+          and every i in index + 1..turn { modules[i - 1].arrived_back() == modules[i].left_back() }
+      }
+    }
+
+    size = step_back(edit modules[index], bytes[..size], edit spare, is_last)
     swap(edit bytes, edit spare)
     size = sections[index].carry(:returning, edit bytes[..size])
   }
 
   size
+}
+
+fn step_back(edit module: Module, input: [u8], edit output: [u8], is_last: Bool) -> Size {
+  spec arrived = (old module).arrived_back() + input
+  claim module.identity == old module.identity and has_sent_back(old module, module, is_last)
+  claim result <= output.size and {
+    left = (old module).left_back() + output[..result]
+    if is_last {
+      verdict_of(arrived) is not :intact or left == arrived
+    } else {
+      module.arrived_back() == arrived and module.left_back() == left
+    }
+  }
+
+  size = module.pass_back(input, edit output)
+  if is_last { size + module.end_back(edit output[size..]) } else { size }
 }
 
 spec fn is_idle(module: Module) -> Bool {

@@ -1,5 +1,7 @@
 // Claims that join the vessel's side of the protocol to a module's. Nothing here is ever run.
-import ./frame { Header, Identity, has_header, verdict_of }
+import ./cable { Burst, Cable }
+import ./chainbus { Bus }
+import ./frame { Header, Identity, Position, has_header, verdict_of }
 import ./layout { Layout }
 import ./sensor { Module }
 
@@ -50,4 +52,27 @@ pub proof fn no_two_modules_share_a_byte(one: Module, other: Module, layout: Lay
   claim if place_of(one, layout) is some(here) and place_of(other, layout) is some(there) {
     here == there or not (one.is_in_window(at) and other.is_in_window(at))
   }
+}
+
+// The brief's rule about a break, from end to end: the vessel's code, the firmware and the
+// simulator together, for any chain, any section and any burst.
+pub fn a_clean_break_is_named(
+  modules: [Identity],
+  burst: Burst,
+  section: Position,
+  recovers: Bool,
+) -> Bool {
+  require section <= modules.size <= 65_534
+  claim result
+
+  var cable = Cable.new(modules, burst)
+  var bus = Bus.discover(edit cable) catch _ { return false }
+  cable.set_condition(section, :broken)
+  reading = bus.collect(edit cable, 1)
+  report = if recovers { bus.recover(edit cable) } else { bus.inspect(edit cable) }
+  bus.modules() == modules
+    and reading.reached == section - 1
+    and report.fault == :broken(section)
+    and (report.last_reachable?.position else 0) == section - 1
+    and report.last_reachable?.identity == modules.get(section - 2)
 }

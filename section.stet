@@ -26,7 +26,11 @@ pub type Section {
   clean_bits: Int = 0,
 }
 
-pub fn Section.new(take noise: random.Rng) -> Section { Section { noise } }
+pub fn Section.new(take noise: random.Rng) -> Section {
+  claim result.condition is :sound
+
+  Section { noise }
+}
 
 pub fn Section.set_condition(edit self, condition: Condition) {
   @condition = condition

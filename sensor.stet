@@ -313,7 +313,7 @@ internal spec fn Module.route(self) -> Route { @passage.route }
 
 // Whether as much of a frame as there is has this header, but with this count of hops.
 internal spec fn is_headed(bytes: [u8], header: [u8], hops: Int) -> Bool {
-  header.size >= 17 and every i in 0..min(17, bytes.size) {
+  header.size >= min(17, bytes.size) and every i in 0..min(17, bytes.size) {
     bytes[i] == match i {
       0 => hops % 256
       1 => hops / 256 % 256
