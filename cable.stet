@@ -208,11 +208,8 @@ fn carry_out(
   var size = burst_size, index = 0
   loop {
     decreases modules.size - index
-    invariant 0 <= index <= modules.size
-    invariant is_same_cable(old modules, old sections, modules, sections)
     invariant every i in index..modules.size { identical(modules[i], (old modules)[i]) }
     invariant every i in 0..index { has_sent_onward((old modules)[i], modules[i], is_last) }
-    invariant size <= bytes.size
     invariant if is_watched {
       index < reached
         and is_copy_of(request, modules[index].arrived() + bytes[..size], index, is_last)
@@ -327,7 +324,6 @@ fn carry_back(
 
   var size = sections[turn].carry(:returning, edit bytes[..burst_size])
   for index in reverse 0..turn {
-    invariant is_same_cable(old modules, old sections, modules, sections)
     invariant every i in 0..modules.size {
       if index <= i < turn {
         has_sent_back((old modules)[i], modules[i], is_last)

@@ -117,6 +117,7 @@ fn match_reply(request: [u8], take reply: List<u8>) -> Reply {
 
 // Sends a frame that has no windows, until it's answered, the carrier goes or the attempts run out.
 pub fn Controller.ask(edit self, edit link: any Link, header: Header) -> Answer? {
+  claim if result is some(answer) { is_answer_to(header, 0, answer) }
   claim if header.command is :probe(_) { @assignments == old @assignments }
   claim every sent in @assignments { sent == header or (old @assignments).has(sent) }
   claim if (old link).clean_chain() is some(chain) {

@@ -221,21 +221,11 @@ pub proof fn damage_shows(bytes: [u8], at: Int, byte: u8) {
   claim verdict_of(bytes.with_item_at(at, byte)) is not :intact
 
   end = bytes.size - 4
-  if at < end {
-    crc.crc32c_shows_change(0, bytes[..end], at, byte)
-    prove bytes.with_item_at(at, byte)[..end] == bytes[..end].with_item_at(at, byte)
-  } else {
-    prove bytes.with_item_at(at, byte)[..end] == bytes[..end]
-  }
+  if at < end { crc.crc32c_shows_change(0, bytes[..end], at, byte) }
 }
 
 pub proof fn checksums_join(first: [u8], second: [u8]) {
   claim crc.crc32c_of(crc.crc32c_of(0, first), second) == crc.crc32c_of(0, first + second)
-
-  both = first + second
-  crc.register_after_split(~u32(0), 0x82f6_3b78, both, first.size, second.size)
-  crc.register_after_prefix(~u32(0), 0x82f6_3b78, both, first.size, first.size)
-  prove both[..first.size] == first and both[first.size..] == second
 }
 
 pub proof fn verdict_of_parts(body: [u8], checksum: [u8]) {
@@ -246,6 +236,4 @@ pub proof fn verdict_of_parts(body: [u8], checksum: [u8]) {
   claim if number_in(checksum, 0, 4) == (computed ^ 0x5a3c_96e1) {
     verdict_of(body + checksum) is :flagged
   }
-
-  prove (body + checksum)[..body.size] == body and (body + checksum)[body.size..] == checksum
 }

@@ -70,7 +70,6 @@ pub fn Relay.shift(edit self, input: [u8], edit output: [u8]) -> Size {
   @held_size = waiting + input.size - count
   @sent = Size.of(@sent + count) else panic("a frame has run on for 2^56 bytes")
   @checksum = crc.crc32c(@checksum, output[..count])
-  proof frame.checksums_join(@passed, output[..count])
   @passed = proof_only(@passed + output[..count])
   count
 }

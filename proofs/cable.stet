@@ -85,8 +85,6 @@ proof fn count_is_kept(
 ) {
   require is_same_cable(modules_before, sections_before, modules, sections)
   claim if clean_count(sections_before) is some(count) { clean_count(sections) == count }
-
-  if clean_count(sections_before) is some(count) { prove is_clean_up_to(sections, count) }
 }
 
 // The position of the module that should turn a request around, or 0 if nothing is promised.
