@@ -156,11 +156,7 @@ pub fn Bus.recover(edit self, edit link: any Link) -> Report {
 
   walk = @controller.survey(edit link, @layout.id)
   var found = @report_on(walk)
-  found.without_window.retain(position => {
-    invariant if (old link).clean_chain() is some(chain) { link.clean_chain() == chain }
-
-    not @assign(edit link, position)
-  })
+  found.without_window.retain(position => not @assign(edit link, position))
 
   // A silent lead-in has no module ahead of it, so frames may as well go on being sent to the tail.
   stops_short = walk.ends_in_silence and 1 <= walk.statuses.size < @layout.modules.size

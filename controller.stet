@@ -183,6 +183,14 @@ pub fn Controller.walk(edit self, edit link: any Link, layout: u32, up_to: Size)
 
   var statuses = List<Status>()
   for reach in 1..=up_to {
+    // On a clean chain, each probe so far has found one more module.
+    invariant statuses.size == reach - 1
+      and if (old link).clean_chain() is some(chain) {
+        link.clean_chain() == chain
+          and statuses.size <= chain.size
+          and every i, status in statuses { status.identity == chain[i] }
+      }
+
     probe = @next_probe(layout, reach)
     answer = @ask(edit link, probe) else return @back_off(edit link, layout, statuses)
     note(edit statuses, answer)
@@ -202,6 +210,9 @@ fn Controller.back_off(
   take passed: List<Status>,
 ) -> Walk {
   require passed.size <= frame.max_reach
+  claim if (old link).clean_chain() is some(chain) and chain.is_empty() {
+    link.clean_chain() == chain and result.finds(chain, 0)
+  }
 
   var statuses = take passed
   for reach in reverse 1..statuses.size + 1 {

@@ -224,10 +224,6 @@ pub proof fn damage_shows(bytes: [u8], at: Int, byte: u8) {
   if at < end { crc.crc32c_shows_change(0, bytes[..end], at, byte) }
 }
 
-pub proof fn checksums_join(first: [u8], second: [u8]) {
-  claim crc.crc32c_of(crc.crc32c_of(0, first), second) == crc.crc32c_of(0, first + second)
-}
-
 pub proof fn verdict_of_parts(body: [u8], checksum: [u8]) {
   require not body.is_empty(), checksum.size == 4
 

@@ -3,6 +3,7 @@ import ./cable { Burst, Cable }
 import ./chainbus { Bus }
 import ./frame { Header, Identity, Position, has_header, verdict_of }
 import ./layout { Layout }
+import ./link { Link }
 import ./sensor { Module }
 
 // The position at which a module would write in this layout's frames, if it would at any.
@@ -75,4 +76,12 @@ pub fn a_clean_break_is_named(
     and report.fault == :broken(section)
     and (report.last_reachable?.position else 0) == section - 1
     and report.last_reachable?.identity == modules.get(section - 2)
+}
+
+// This has the bus's claims proved for any driver, and not just for Cable.
+pub fn any_link_will_do(edit link: any Link, tick: u64) {
+  var bus = Bus.discover(edit link) catch _ { return }
+  _ = bus.collect(edit link, tick)
+  _ = bus.inspect(edit link)
+  _ = bus.recover(edit link)
 }

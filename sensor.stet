@@ -98,6 +98,7 @@ pub fn Module.latch(edit self, tick: u64, samples: [Sample]) {
   claim @latched is some(latched)
     and latched.tick == tick
     and latched.bytes == window.encode(samples)
+  claim identical(self, Module { ..old self, latched: @latched })
   claim never allocates
 
   @latched = Latched { tick, bytes: window.encode(samples) }
@@ -141,6 +142,12 @@ pub fn Module.pass(edit self, input: [u8], edit output: [u8]) -> Sent {
   // If it writes its window, that's with the samples that it had latched, which are then used up.
   claim @passage.samples == old @passage.samples
     or (@passage.samples == old @latched and @latched is none)
+  claim if (old self).arrived().size < 17 <= @arrived().size
+      and old @latched is some(latched)
+      and @is_asked_for(latched.tick) {
+    @passage.samples == latched
+  }
+
   claim every i in 0..result.size {
     if @assignment is some(own) and @is_in_window(first + i) {
       output[i]
@@ -173,7 +180,6 @@ pub fn Module.pass(edit self, input: [u8], edit output: [u8]) -> Sent {
 
   @passage.write_fields(@assignment, @identity.channels, start, edit output[..size])
   @passage.checksum = crc.crc32c(@passage.checksum, output[..size])
-  proof frame.checksums_join(@passage.left, output[..size])
   @passage.left = proof_only(@passage.left + output[..size])
   Sent { size, route: @passage.route }
 }
