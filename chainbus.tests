@@ -27,6 +27,29 @@ test "discovery fails if a module is lost before it has its window" {
   expect Bus.discover(edit link) fails :not_assigned(4)
 }
 
+test "a discovery that fails halfway leaves the old bus with gaps, and no wrong samples" {
+  var cable = five_modules(), bus = Bus.discover(edit cable)
+  cable.replace(1, Identity { serial: 9, channels: 16 })
+  var link = FailingCable { cable, frames_left: 6, section: 4, condition: :broken }
+  expect Bus.discover(edit link) fails :not_assigned(4)
+  link.cable.set_condition(4, :sound)
+  expect bus.listen(edit link.cable, 1).absent() == [1, 2, 3]
+  expect bus.recover(edit link.cable).fault == :changed(1)
+  expect bus.listen(edit link.cable, 2).absent() == [1]
+}
+
+test "an assignment isn't acknowledged by a stranger, or by its module from the wrong place" {
+  var cable = five_modules(), bus = Bus.discover(edit cable)
+  if each(false, true) {
+    cable.replace(3, Identity { serial: 9, channels: 3 })
+  } else {
+    cable.replace(2, bus.modules()[2])
+    cable.set_condition(3, :broken)
+  }
+
+  expect not bus.assign(edit cable, 3)
+}
+
 // Answers as a chain of this many modules would, without taking the time to simulate each hop.
 data LongChain { size: u16 }
 

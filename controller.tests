@@ -68,3 +68,24 @@ test "no time is spent waiting on a lead-in that has no carrier" {
   expect controller.walk(edit link, 0, 99) == Walk { statuses: [], ends_in_silence: false }
   expect link.frames_left == -1
 }
+
+test "a late answer to one walk's probe isn't believed by the next" {
+  var cable = five_modules(), late = Replay { bytes: [] }, controller = Controller.new(2)
+  cable.exchange(
+    frame.blank(Header { reach: 1, layout: 0, command: :probe(1) }, 0),
+    edit late.bytes,
+  )
+  expect controller.walk(edit late, 0, 1).serials() == [101]
+  expect controller.walk(edit late, 0, 1) == Walk { statuses: [], ends_in_silence: true }
+}
+
+test "a survey only walks twice if its own probes met damage" {
+  // This link counts frames down from -1, so its section never fails.
+  var link = FailingCable { cable: five_modules(), frames_left: -1, section: 1, condition: :sound }
+  var controller = Controller.new(2)
+  link.cable.set_condition(3, :glitch(:outbound, 200))
+  _ = controller.survey(edit link, 0)
+  expect link.frames_left == -1 - (7 + 6)
+  _ = controller.survey(edit link, 0)
+  expect link.frames_left == -1 - (7 + 6) - 6
+}

@@ -55,6 +55,11 @@ test "a frame is turned around at its reach, or where the carrier ends" (burst: 
   expect frame.hops(passed.bytes) == 5 and status_in(passed.bytes)?.identity == identity
 }
 
+test "a module that has just been powered up turns frames around" {
+  var module = Module.new(identity)
+  expect module.stream(probe(0, 9)).route == :back
+}
+
 test "a frame that has begun to leave keeps its route" {
   var module = connected(), output = [u8(0); 64]
   bytes = probe(0, 9)
