@@ -86,6 +86,8 @@ pub Cable is Link {
 
     // The index of the farthest module that the frame has got to.
     spec var front = 0
+
+    // The reply is only promised on a clean chain, so only then are the frame's bytes followed.
     spec reached = reached_by(request, @sections)
     spec is_watched = reached >= 1 and reply.is_empty()
     while start < request.size {
@@ -112,12 +114,7 @@ pub Cable is Link {
       size = min(@burst, request.size - start)
       is_last = start + size == request.size
       bytes[..size].copy_from(request[start..start + size])
-      prove if is_watched {
-        @modules[0].arrived() + bytes[..size] == request[..start + size]
-      }
 
-      prove if is_watched { is_copy_of(request, request[..start + size], 0, is_last) }
-      prove if is_watched { reached_by(request, @sections) == reached }
       (turn, turned_size) = carry_out(
         edit @modules,
         edit @sections,
@@ -128,25 +125,7 @@ pub Cable is Link {
         proof_only(request),
       )
       proof front_moves_on(before, @modules, front, turn, is_last, reply)
-      spec turned = before[turn].left() + bytes[..turned_size]
-      prove if is_watched { is_flowing_home(@modules, turn, before[turn].left(), reply) }
-      prove if is_watched {
-        turn < reached and every i in 0..=turn { @sections[i].condition is :sound }
-      }
 
-      prove if is_watched and is_last {
-        is_turned(turned, request, reached, (old @modules)[reached - 1].identity)
-      }
-
-      prove if is_watched and not is_last {
-        @modules[turn].left() == turned
-          and is_flowing_out(@modules, reached)
-          and @modules[0].arrived() == request[..start + size]
-      }
-
-      spec coming_back = taken_in(@modules, turn) + bytes[..turned_size]
-      prove if is_watched and turn > 0 { coming_back == turned }
-      prove if is_watched and is_last and turn > 0 { verdict_of(coming_back) is :intact }
       returned_size = carry_back(
         edit @modules,
         edit @sections,
@@ -157,8 +136,6 @@ pub Cable is Link {
         turn,
       )
       reply.extend(bytes[..returned_size])
-      prove if is_watched and is_last { reply == turned }
-      prove if is_watched and not is_last { is_flowing_home(@modules, turn, turned, reply) }
       start += size
       spec front = if is_last { 0 } else { turn }
     }
@@ -193,6 +170,8 @@ fn carry_out(
   claim result.0 < modules.size and (old modules)[result.0].route() is not :onward
   claim has_carried_out(old modules, modules, result.0, is_last)
   claim result.1 <= bytes.size
+
+  // On a clean chain, the right module turns the frame around, and no byte goes astray.
   claim if is_watched {
     turned = (old modules)[result.0].left() + bytes[..result.1]
     result.0 < reached
@@ -224,21 +203,13 @@ fn carry_out(
 
     size = sections[index].carry(:outbound, edit bytes[..size])
     has_carrier = has_carrier_at(sections, index + 1)
-    spec flow = modules[index].arrived() + bytes[..size]
+    spec arrived = modules[index].arrived() + bytes[..size]
     spec left = modules[index].left()
-    prove if is_watched { is_copy_of(request, flow, index, is_last) }
-    prove if is_watched {
-      (index + 1 < reached) == (has_carrier and index + 1 < reach_in(request))
-    }
 
     sent = step_out(edit modules[index], has_carrier, bytes[..size], edit spare, is_last)
     size = sent.size
     proof if is_watched {
-      one_hop_on(request, flow, left + spare[..size], index, is_last)
-    }
-
-    prove if is_watched and sent.route is not :undecided {
-      (sent.route is :onward) == (index + 1 < reached)
+      one_hop_on(request, arrived, left + spare[..size], index, is_last)
     }
 
     swap(edit bytes, edit spare)
@@ -284,10 +255,7 @@ fn step_out(
   module.set_carrier(has_carrier)
   sent = module.pass(input, edit output)
   if not is_last { return sent }
-  spec left = module.left()
   last = module.end(edit output[sent.size..])
-  prove (old module).left() + output[..sent.size + last.size]
-    == left + output[sent.size..][..last.size]
   Sent { size: sent.size + last.size, route: sent.route }
 }
 
@@ -311,6 +279,8 @@ fn carry_back(
   claim every i in turn..modules.size { identical(modules[i], (old modules)[i]) }
   claim every i in 0..turn { has_sent_back((old modules)[i], modules[i], is_last) }
   claim result <= bytes.size and if (old sections)[0].condition is :broken { result == 0 }
+
+  // Over sound sections, the vessel gets just what was turned around.
   claim if is_watched {
     delivered = given_out(old modules, turn) + bytes[..result]
     if is_last or turn == 0 {
@@ -353,6 +323,7 @@ fn carry_back(
   size
 }
 
+// Gives a module a burst of a returning frame, and then ends the frame if that was its last.
 fn step_back(edit module: Module, input: [u8], edit output: [u8], is_last: Bool) -> Size {
   spec arrived = (old module).arrived_back() + input
   claim module.identity == old module.identity and has_sent_back(old module, module, is_last)

@@ -36,7 +36,7 @@ type Passage {
   samples: Latched? = none,
   // An assignment only takes effect once the frame's checksum has been seen.
   offered: Assignment? = none,
-  // The checksum of the bytes that have left, as they left.
+  // The checksum of the bytes that have left, as they left, and for proofs, those bytes.
   checksum: u32 = 0,
   left: ProofOnly<List<u8>> = proof_only([]),
 }

@@ -179,11 +179,4 @@ proof fn front_moves_on(
   claim if is_flowing_home(before, front, before[front].left(), reply) {
     is_flowing_home(after, turn, before[turn].left(), reply)
   }
-
-  if front < turn {
-    prove before[front].left().is_empty() and before[turn].left().is_empty()
-    prove every i in front..=turn {
-      after[i].arrived_back().is_empty() and after[i].left_back().is_empty()
-    }
-  }
 }
