@@ -4,7 +4,8 @@ import ./chainbus { Bus }
 import ./frame { Header, Identity, Position, has_header, verdict_of }
 import ./layout { Layout }
 import ./link { Link }
-import ./sensor { Module }
+import ./relay { count_after }
+import ./sensor { Module, is_relayed }
 
 // The position at which a module would write in this layout's frames, if it would at any.
 pub spec fn place_of(module: Module, layout: Layout) -> Int? {
@@ -53,6 +54,13 @@ pub proof fn no_two_modules_share_a_byte(one: Module, other: Module, layout: Lay
   claim if place_of(one, layout) is some(here) and place_of(other, layout) is some(there) {
     here == there or not (one.is_in_window(at) and other.is_in_window(at))
   }
+}
+
+// Whatever reached a module, a sound section behind it isn't blamed, and damage isn't hidden.
+pub proof fn damage_is_counted_once(arrived: [u8], left: [u8], next_counter: u32) {
+  require is_relayed(arrived, left)
+  claim count_after(next_counter, left) == next_counter
+  claim if verdict_of(left) is :intact { verdict_of(arrived) is :intact }
 }
 
 // The brief's rule about a break, from end to end: the vessel's code, the firmware and the
