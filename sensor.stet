@@ -148,6 +148,11 @@ pub fn Module.pass(edit self, input: [u8], edit output: [u8]) -> Sent {
     @passage.samples == latched
   }
 
+  // Once the header has passed, its samples are settled, so a window can't be torn.
+  claim if (old self).arrived().size >= 17 {
+    @passage.samples == old @passage.samples and @latched == old @latched
+  }
+
   claim every i in 0..result.size {
     if @assignment is some(own) and @is_in_window(first + i) {
       output[i]
