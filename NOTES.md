@@ -23,6 +23,7 @@ SPEC.md is a short brief, so these were decided without the owner.
 - A dead module looks the same as a break in the section ahead of it.
 - A section is called silent if a probe through it fails 64 times (the `attempts` of `discover`), and it's the one behind the last module that answers at least half of its probes. So very heavy noise is reported as silence.
 - Discovery fails on a silent section, unless `up_to` stops it short.
+- A discovery that fails may already have given out some windows. If the chain had changed, those modules are absent to the old bus until it recovers.
 - A module that isn't the one discovered at its position stays absent until the chain is discovered again. A report gives that change as its fault, in place of any fault farther down.
 - A report's errors are those since the last report, or since discovery, and may include some that the discovery's own frames met. Those of a module that's out of reach are reported when it answers again. A module that discovery didn't find reports all that it has counted since it was powered up.
 - If a module restarts between two reports, or its 32-bit counter wraps, some of its errors may be missed.

@@ -50,19 +50,43 @@ An inspection takes a short round trip for each module, so do one when a reading
 - **`Module`** is one module's firmware, which Cable runs too. Give it samples with `latch`, and the state of the next section with `set_carrier`. Feed it outbound bytes with `pass` and `end`, and returning ones with `pass_back` and `end_back` (sensor.stet).
 
 ## What's proved
-- Whatever bytes it's sent, a module passes them on in order, and changes only its own window, the count of hops, the status field and the final checksum.
+The proofs are about calls that return. "Intact" means that a frame passes the checksum test.
+
+**A module**
+- Whatever bytes it's sent, it passes them on in order, and changes only its own window, the count of hops, the status field and the final checksum. It drops a scrap of four bytes or fewer.
 - It never holds back more than four bytes in each direction, and never allocates as it latches or passes them.
-- It writes its window only with the samples that it latched, only once, and only in a frame that asks for their tick.
-- No two windows in a layout overlap. That each module is told the right one is only tested.
-- A reading's `get` gives a sample exactly when the frame reached that module and its window is marked, and the sample is the number in that window. The frame is always one that asked for this tick and passed the checksum test.
-- If probing finds just the modules ahead of a break, the report names the last of them and the section behind it. The probing is only tested.
+- It writes its window only with the samples that it latched, only once, and only in a frame that asks for their tick, in its window's layout and at its position. It does write them in such a frame.
+
+**Windows**
+- No two windows in a layout overlap, and a bus only ever offers a module the one that's laid out for it.
+- A module takes a window just when an intact frame offers one to its serial number, channels and position. So unless damage gets past the checksum, no two positions write the same byte, and each writes just where a reading looks for it. This supposes that two different chains don't get the same layout id.
+
+**Readings**
+- The vessel builds each frame with zeros in every window. A reading is either empty, or an intact frame that asked for this tick in this bus's layout.
+- `has` is true exactly when that frame reached the module and its window is marked, and `absent()` lists all the other modules in order. `get` gives the number in a marked window, and otherwise none. `samples()` lists what `get` gives for every hydrophone, in order.
+- These steps are proved one by one. That a latched sample comes out of the reading at the end of a whole trip is only tested.
+
+**Damage**
+- In each direction, a frame leaves a module intact exactly when it arrived intact. Any other leaves flagged, unless it's a scrap.
+- A module, or the vessel, counts a frame once if it arrives damaged and not flagged, and otherwise doesn't count it. So the module behind a sound section never counts a frame again.
+- Given the counters that an inspection read, each one's growth is put down to the wire that it watches. Reading them all in time, through noise and restarts, is only tested.
+- A change to any one byte of an intact frame is caught.
+
+**A clean break**
+- If a cable is sound as far as a break or its tail, discovery finds the modules ahead of that in order, and `collect` gets its frame back from the last of them, unless the bus's reach is shorter.
+- `inspect` and `recover` then name that module exactly. Their fault is the first module that has changed since discovery, or else the broken section, or none if every discovered module answers.
+- This is proved from end to end for `Cable`, which runs the real firmware, at any length and burst, and whatever earlier frames went through. For another driver, it holds if the driver answers as link.stet describes.
+
+The claims that join the vessel's code to a module's are in proved.stet.
 
 ## What's only tested
-- Discovery, and finding a break: at every section of a 480-module cable, at every byte of a passing frame, and during an inspection.
-- That the checksum test catches damage, and the counters blame the right wire: for every bit of a small frame, and under random noise. It's a CRC-32C, so about one badly damaged frame in four billion would pass it.
-- Streaming, against a plain version that builds the reply at once. Recovery, `samples()` and `absent()`, against a model.
+- The whole bus against a model, through generated voyages that mix breaks, silence, glitches, noise, breaks in mid-frame, stalls, restarts, swapped modules and new discoveries. They check every sample, fault and count of errors.
+- Finding a silent or noisy section, or a break that comes during an inspection, and that recovery gets samples flowing again.
+- That the checksum catches wider damage, under random noise. It's a CRC-32C, so about one badly damaged frame in four billion would pass it.
+- That different chains get different layout ids. An id is a CRC-32C too, so about one pair of chains in four billion shares one. That only matters if a bus is still used after a different chain has been discovered.
+- A break at every section of a 480-module cable, and streaming against a plain version that builds the reply at once.
 
-It hasn't been run on real hardware. A position or a buffer size that's out of range is a caller's mistake, and is checked at run time.
+It hasn't been run on real hardware. A position or a buffer size that's out of range is a caller's mistake, and is checked at run time. So are some indexes and sums in the simulator, the bus and its readings.
 
 ## Speed
 On one core of a recent Xeon, with 480 modules of 8 channels, the simulator discovers the chain in 30 ms, inspects it in 11 ms, and carries a 12 KB frame out and back in 0.5 ms. That's four times as fast as sampling at 500 Hz. A byte at a time, a frame takes 170 ms. Each of these times grows with the square of the number of modules.
