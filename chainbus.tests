@@ -187,6 +187,22 @@ test "a break at any byte of a passing frame is named exactly" {
   }
 }
 
+test "a break that cuts a probe's only attempt short is a break, and not a silence" {
+  var cable = five_modules(), bus = Bus.discover(edit cable, attempts: 1)
+  cable.set_condition(3, :breaking(10))
+  expect bus.recover(edit cable).fault == :broken(3)
+  cable.set_condition(3, :sound)
+  expect bus.listen(edit cable, 1).absent().is_empty()
+}
+
+test "a silence that has passed isn't blamed on a sound section, or on one past the tail" {
+  var cable = five_modules(), bus = Bus.discover(edit cable)
+  (frames_left, lasts) = each((3, 64), (5, 64), (4, 110))
+  var link = FailingCable { cable, frames_left, section: 2, condition: :silent, lasts }
+  expect "{bus.recover(edit link)}" == "the last reachable module is 5 (serial 105)"
+  expect bus.listen(edit link.cable, 1).absent().is_empty()
+}
+
 test "a report tells a break, a silence, a restart and a new module apart" {
   var cable = five_modules(), bus = Bus.discover(edit cable)
   cable.set_condition(5, :silent)

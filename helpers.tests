@@ -19,14 +19,22 @@ pub fn sound(tick: u64, position: Int, channel: Int) -> Sample {
   )
 }
 
-// A cable in which a section fails just before a given frame is sent, counting from 0.
-pub data FailingCable { cable: Cable, frames_left: Int, section: Position, condition: Condition }
+// A cable in which a section fails just before a given frame is sent, counting from 0. If it only
+// `lasts` for so many frames, the section is sound again after those.
+pub data FailingCable {
+  cable: Cable,
+  frames_left: Int,
+  section: Position,
+  condition: Condition,
+  lasts: Size? = none,
+}
 
 pub FailingCable is Link {
   fn has_carrier(self) -> Bool { @cable.has_carrier() }
 
   fn exchange(edit self, request: [u8], edit reply: List<u8>) {
     if @frames_left == 0 { @cable.set_condition(@section, @condition) }
+    if @lasts == -@frames_left { @cable.set_condition(@section, :sound) }
     @frames_left -= 1
     @cable.exchange(request, edit reply)
   }
