@@ -209,9 +209,12 @@ fn Controller.back_off(
   layout: u32,
   take passed: List<Status>,
 ) -> Walk {
-  require passed.size <= frame.max_reach
-  claim if (old link).clean_chain() is some(chain) and chain.is_empty() {
-    link.clean_chain() == chain and result.finds(chain, 0)
+  require passed.size < frame.max_reach
+
+  // Whatever became of that probe, a chain that's clean by now is found as it is, with no silence.
+  claim if (old link).clean_chain() is some(chain)
+      and every i in 0..min(passed.size, chain.size) { passed[i].identity == chain[i] } {
+    link.clean_chain() == chain and result.finds(chain, passed.size + 1)
   }
 
   var statuses = take passed

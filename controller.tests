@@ -56,7 +56,7 @@ test "a walk ends just before a fault, even one that comes up as it goes" {
   section = each(1..=5)
   condition = each(Condition.broken, :silent, :breaking(3), :breaking(20), :breaking(50))
   var link = FailingCable { cable: five_modules(), frames_left: each(0..5), section, condition }
-  var controller = Controller.new(2)
+  var controller = Controller.new(each(1, 2))
   walk = controller.walk(edit link, 0, 99)
   expect walk.serials() == [101, 102, 103, 104][..section - 1]
   expect walk.ends_in_silence == (condition is :silent)
