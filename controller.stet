@@ -140,10 +140,18 @@ pub fn Controller.ask(edit self, edit link: any Link, header: Header) -> Answer?
 
 // Returns the latest answer, if at least half of the attempts get one.
 fn Controller.ask_repeatedly(edit self, edit link: any Link, header: Header) -> Answer? {
-  proved require header.command is :probe(_)
+  proved require header.command is :probe(_) and header.reach >= 1
+  claim if result is some(answer) { is_answer_to(header, 0, answer) }
+  claim if (old link).clean_chain() is some(chain) {
+    link.clean_chain() == chain and match result {
+      some(answer) => is_answer_from(chain, header, answer)
+      none => chain.is_empty()
+    }
+  }
 
   var latest: Answer? = none, failures = 0
   for _ in 0..@attempts {
+    if not link.has_carrier() { return none }
     match take @send(edit link, header, 0) {
       :answered(answer) => latest = answer
       :lost(_) => failures += 1
@@ -181,28 +189,29 @@ pub fn Controller.walk(edit self, edit link: any Link, layout: u32, up_to: Size)
     link.clean_chain() == chain and result.finds(chain, up_to)
   }
 
-  var statuses = List<Status>()
+  var found = Walk { statuses: [], ends_in_silence: false }
   for reach in 1..=up_to {
     // On a clean chain, each probe so far has found one more module.
-    invariant statuses.size == reach - 1
+    invariant found.statuses.size == reach - 1
       and if (old link).clean_chain() is some(chain) {
-        link.clean_chain() == chain
-          and statuses.size <= chain.size
-          and every i, status in statuses { status.identity == chain[i] }
+        link.clean_chain() == chain and found.finds(chain, reach - 1)
       }
 
     probe = @next_probe(layout, reach)
-    answer = @ask(edit link, probe) else return @back_off(edit link, layout, statuses)
-    note(edit statuses, answer)
-    if answer.reached < reach { break }
+    match @ask(edit link, probe) {
+      some(answer) => note(edit found.statuses, answer)
+      none => found = @back_off(edit link, layout, take found.statuses)
+    }
+
+    if found.statuses.size < reach { break }
   }
 
-  Walk { statuses, ends_in_silence: false }
+  found
 }
 
-// Finds the last module that answers reliably, after a probe got nothing. The fault may be among
-// the modules that the walk had already passed: it may have just come up, or be noise that let the
-// earlier probes through by luck.
+// Takes a walk as far as it can go, after a probe for the module behind those `passed` got nothing.
+// The fault may be among those modules: it may have just come up, or be noise that let the earlier
+// probes through by luck.
 fn Controller.back_off(
   edit self,
   edit link: any Link,
@@ -210,6 +219,7 @@ fn Controller.back_off(
   take passed: List<Status>,
 ) -> Walk {
   require passed.size < frame.max_reach
+  claim result.statuses.size <= (old passed).size + 1
 
   // Whatever became of that probe, a chain that's clean by now is found as it is, with no silence.
   claim if (old link).clean_chain() is some(chain)
@@ -218,16 +228,37 @@ fn Controller.back_off(
   }
 
   var statuses = take passed
-  for reach in reverse 1..statuses.size + 1 {
-    if not link.has_carrier() { break }
-    probe = @next_probe(layout, reach)
-    if @ask_repeatedly(edit link, probe) is some(answer) {
-      note(edit statuses, answer)
-      return Walk { statuses, ends_in_silence: answer.reached == reach }
-    }
+  section = @find_silence(edit link, layout, statuses.size + 1)
+
+  // The fault may have passed during that search, or have turned out to be a clean break.
+  probe = @next_probe(layout, statuses.size + 1)
+  if @ask_repeatedly(edit link, probe) is some(answer) {
+    note(edit statuses, answer)
+    return Walk { statuses, ends_in_silence: false }
   }
 
-  Walk { statuses: [], ends_in_silence: link.has_carrier() }
+  // The module ahead of the section is read last, since it has been counting those probes' errors.
+  statuses.truncate(section - 1)
+  if section > 1 and @ask(edit link, @next_probe(layout, section - 1)) is some(answer) {
+    note(edit statuses, answer)
+  }
+
+  if not link.has_carrier() { return Walk { statuses: [], ends_in_silence: false } }
+  Walk { ends_in_silence: statuses.size == section - 1, statuses }
+}
+
+// Returns the section behind the last module that answers reliably, given one that didn't answer.
+fn Controller.find_silence(edit self, edit link: any Link, layout: u32, unheard: Size) -> Size {
+  require 1 <= unheard <= frame.max_reach
+  claim 1 <= result <= unheard
+  claim if (old link).clean_chain() is some(chain) { link.clean_chain() == chain }
+
+  for reach in reverse 1..unheard {
+    probe = @next_probe(layout, reach)
+    if @ask_repeatedly(edit link, probe) is not none { return reach + 1 }
+  }
+
+  1
 }
 
 // Makes the module that answered the last in the list.
