@@ -318,6 +318,14 @@ test "light noise doesn't hide which section is silent" (seed: u64) {
   expect bus.inspect(edit cable).fault == :silent(5)
 }
 
+test "noise that spoils half the probes doesn't put a silence on a sound section" {
+  var cable = Cable.new(identities(List.filled(30, Channels(1))), seed: u64(each(0..10)))
+  var bus = Bus.discover(edit cable)
+  cable.set_condition(2, :noisy(800))
+  cable.set_condition(25, :silent)
+  expect bus.inspect(edit cable).fault is some(:silent(2 | 25))
+}
+
 test "recovery turns frames around ahead of a silent section, until it's mended" {
   var cable = five_modules(), bus = Bus.discover(edit cable)
   cable.set_condition(4, each(Condition.silent, :noisy(20)))
