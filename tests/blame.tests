@@ -50,3 +50,52 @@ test "that holds for every start and length of a short outage" {
     }
   }
 }
+
+const long_size = 16
+
+// Gives two sections of a longer cable these conditions for good. Only they can be blamed.
+fn check_two_faults(near: Int, at_near: Condition, far: Int, at_far: Condition, seed: u64) {
+  var cable = Cable.new(identities([1; long_size]), seed: seed), bus = Bus.discover(edit cable)
+  cable.set_condition(near, at_near)
+  cable.set_condition(far, at_far)
+  report = bus.inspect(edit cable)
+  expect names(report, :silent(near))
+    or names(report, :silent(far))
+    or (at_far is :noisy(_) and report.fault is none)
+  expect report.errors.all(errors => errors.section == near or errors.section == far)
+}
+
+// These spacings run from spoiling every probe to spoiling one in four.
+fn noise(level: u16) -> Condition { :noisy(1 + level % 2000) }
+
+test "with two faults, a silence is put down to one of them" (
+  near: u8,
+  gap: u8,
+  near_level: u16,
+  far_level: u16?,
+  seed: u64,
+) {
+  section = 1 + near % 8
+  at_far = far_level.map(level => noise(level)) else :silent
+  check_two_faults(section, noise(near_level), section + 1 + gap % 8, at_far, seed)
+}
+
+test "that holds at every level of noise" {
+  at_far = each(Condition.silent, :noisy(20), :noisy(300))
+  for level in 0..2000 by 20 {
+    check_two_faults(2, noise(u16(level)), long_size, at_far, u64(level))
+  }
+}
+
+// This uses a discovery, since an inspection that meets noise walks again after the outage.
+test "noise doesn't put an outage that has passed on a sound section" {
+  var cable = Cable.new(identities([1; long_size]), seed: u64(each(0..20)))
+  cable.set_condition(2, :noisy(each(700, 800, 900, 1000)))
+  var link = FailingCable { cable, frames_left: 20, section: 4, condition: :silent, lasts: 70 }
+  bus = Bus.discover(edit link) catch failure {
+    expect failure == :silent(2)
+    return
+  }
+
+  expect bus.modules().size == long_size
+}
