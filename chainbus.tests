@@ -270,10 +270,10 @@ test "a section that garbles every frame is found" {
   var cable = five_modules(), bus = Bus.discover(edit cable)
   cable.set_condition(4, :noisy(20))
 
-  // Each of the two walks loses 64 probes there, and then 33 as it tries the section again.
+  // Each of the two walks loses 64 probes there, and then 64 more as it tries the section again.
   expect "{bus.inspect(edit cable)}"
     == "the last reachable module is 3 (serial 103)"
-      + "; section 4 is silent; section 4 damaged 0 outbound and 194 returning frames"
+      + "; section 4 is silent; section 4 damaged 0 outbound and 256 returning frames"
 }
 
 test "errors are reported once, even if their module is cut off, restarted or replaced" {

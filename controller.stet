@@ -22,6 +22,9 @@ pub type Reply = answered(Answer) | lost(Loss)
 // another, from which little or nothing comes back intact.
 pub data Walk { statuses: List<Status>, ends_in_silence: Bool }
 
+// How many of a probe's attempts were answered, and the last of those answers.
+data Poll { answers: Int, latest: Answer? } where answers >= 0
+
 pub type Controller {
   attempts: Attempts,
   sequence: u64 = 0,
@@ -31,6 +34,7 @@ pub type Controller {
   // The header of each frame that has been sent to assign a window.
   pub readonly assignments: ProofOnly<List<Header>> = proof_only([]),
 }
+  claim every method { @attempts == old @attempts }
   claim every method except [send, ask] { @assignments == old @assignments }
 
 pub fn Controller.new(attempts: Attempts) -> Controller {
@@ -46,7 +50,7 @@ pub fn Controller.send(edit self, edit link: any Link, header: Header, body_size
     link.clean_chain() == chain
       and if header.reach >= 1 {
         match result {
-          :answered(answer) => is_answer_from(chain, header, answer)
+          :answered(answer) => is_answer_from(chain, header.reach, answer)
           :lost(_) => chain.is_empty()
         }
       }
@@ -88,9 +92,9 @@ pub spec fn is_answer_to(header: Header, body_size: Size, answer: Answer) -> Boo
 }
 
 // On a clean chain, it's from the module at the frame's reach, or else from the last one.
-pub spec fn is_answer_from(chain: [Identity], header: Header, answer: Answer) -> Bool {
+pub spec fn is_answer_from(chain: [Identity], reach: Int, answer: Answer) -> Bool {
   1 <= answer.reached
-    and answer.reached == min(header.reach, chain.size)
+    and answer.reached == min(reach, chain.size)
     and answer.status.identity == chain[answer.reached - 1]
 }
 
@@ -124,7 +128,7 @@ pub fn Controller.ask(edit self, edit link: any Link, header: Header) -> Answer?
     link.clean_chain() == chain
       and if header.reach >= 1 {
         match result {
-          some(answer) => is_answer_from(chain, header, answer)
+          some(answer) => is_answer_from(chain, header.reach, answer)
           none => chain.is_empty()
         }
       }
@@ -138,29 +142,38 @@ pub fn Controller.ask(edit self, edit link: any Link, header: Header) -> Answer?
   none
 }
 
-// Returns the latest answer, if at least half of the attempts get one.
-fn Controller.ask_repeatedly(edit self, edit link: any Link, header: Header) -> Answer? {
-  proved require header.command is :probe(_) and header.reach >= 1
-  claim if result is some(answer) { is_answer_to(header, 0, answer) }
+// Uses all of the attempts on one probe, unless the carrier goes, to see how many get through.
+fn Controller.poll(edit self, edit link: any Link, layout: u32, reach: Size) -> Poll {
+  require 1 <= reach <= frame.max_reach
+  claim result.answers <= @attempts
+  claim if result.latest is some(answer) { 1 <= answer.reached <= reach }
   claim if (old link).clean_chain() is some(chain) {
-    link.clean_chain() == chain and match result {
-      some(answer) => is_answer_from(chain, header, answer)
+    link.clean_chain() == chain and match result.latest {
+      some(answer) => result.answers == @attempts and is_answer_from(chain, reach, answer)
       none => chain.is_empty()
     }
   }
 
-  var latest: Answer? = none, failures = 0
-  for _ in 0..@attempts {
-    if not link.has_carrier() { return none }
-    match take @send(edit link, header, 0) {
-      :answered(answer) => latest = answer
-      :lost(_) => failures += 1
-    }
+  probe = @next_probe(layout, reach)
+  var answers = 0, latest: Answer? = none
+  for sent in 0..@attempts {
+    // On a clean chain, every attempt so far has been answered.
+    invariant answers <= sent
+      and if (old link).clean_chain() is some(chain) {
+        link.clean_chain() == chain and match latest {
+          some(answer) => answers == sent and is_answer_from(chain, reach, answer)
+          none => sent == 0
+        }
+      }
 
-    if failures > @attempts / 2 { return none }
+    if not link.has_carrier() { break }
+    if take @send(edit link, probe, 0) is :answered(answer) {
+      answers += 1
+      latest = answer
+    }
   }
 
-  latest
+  Poll { answers, latest }
 }
 
 fn Controller.next_probe(edit self, layout: u32, reach: Size) -> Header {
@@ -228,11 +241,11 @@ fn Controller.back_off(
   }
 
   var statuses = take passed
-  section = @find_silence(edit link, layout, statuses.size + 1)
+  (section, answers_ahead) = @worst_section(edit link, layout, statuses.size + 1)
 
   // The fault may have passed during that search, or have turned out to be a clean break.
-  probe = @next_probe(layout, statuses.size + 1)
-  if @ask_repeatedly(edit link, probe) is some(answer) {
+  again = @poll(edit link, layout, statuses.size + 1)
+  if again.answers > answers_ahead / 2 and again.latest is some(answer) {
     note(edit statuses, answer)
     return Walk { statuses, ends_in_silence: false }
   }
@@ -247,18 +260,33 @@ fn Controller.back_off(
   Walk { ends_in_silence: statuses.size == section - 1, statuses }
 }
 
-// Returns the section behind the last module that answers reliably, given one that didn't answer.
-fn Controller.find_silence(edit self, edit link: any Link, layout: u32, unheard: Size) -> Size {
+// Returns the section that loses the most probes on their way to a module that didn't answer, and
+// how many the module ahead of that section answers. No fixed share would do as the test, since
+// noise can leave every module behind it so close to that share that chance decides.
+fn Controller.worst_section(
+  edit self,
+  edit link: any Link,
+  layout: u32,
+  unheard: Size,
+) -> (Size, Int) {
   require 1 <= unheard <= frame.max_reach
-  claim 1 <= result <= unheard
+  claim 1 <= result.0 <= unheard and result.1 <= @attempts
   claim if (old link).clean_chain() is some(chain) { link.clean_chain() == chain }
 
-  for reach in reverse 1..unheard {
-    probe = @next_probe(layout, reach)
-    if @ask_repeatedly(edit link, probe) is not none { return reach + 1 }
+  var worst = (unheard, 0), most_lost = 0, behind = 0
+  for section in reverse 1..unheard + 1 {
+    ahead = if section == 1 { @attempts } else { @poll(edit link, layout, section - 1).answers }
+    if ahead - behind > most_lost {
+      worst = (section, ahead)
+      most_lost = ahead - behind
+    }
+
+    // The nearer sections don't lose more than this between them.
+    if @attempts - ahead <= most_lost { break }
+    behind = ahead
   }
 
-  1
+  worst
 }
 
 // Makes the module that answered the last in the list.
