@@ -63,6 +63,16 @@ pub proof fn damage_is_counted_once(arrived: [u8], left: [u8], next_counter: u32
   claim if verdict_of(left) is :intact { verdict_of(arrived) is :intact }
 }
 
+// Whatever a bus has collected before, the frame that it puts on the wire has no mark and no old
+// value in any window. A bus treats every driver alike, so Cable stands for them all.
+pub fn windows_leave_empty(edit bus: Bus, edit cable: Cable, tick: u64) {
+  claim before Cable.exchange(_, request, _) {
+    every i in 31..request.size - 4 { request[i] == 0 }
+  }
+
+  _ = bus.collect(edit cable, tick)
+}
+
 // The brief's rule about a break, from end to end: the vessel's code, the firmware and the
 // simulator together, for any chain, any section and any burst.
 pub fn a_clean_break_is_named(
