@@ -7,6 +7,9 @@ SPEC.md is a short brief, so these were decided without the owner.
 - **What is a sample?** Taken as a signed 24-bit number, with 1 to 16 hydrophones in a module.
 - **How does a module know that a sample is current?** Taken that the modules and the vessel share a sample clock, whose ticks don't repeat. Distributing that clock isn't part of this package.
 - **Is there a terminator at the tail?** Taken that there's none, so a cable that's already broken when it's discovered looks like a shorter cable.
+- **Must a report count every error since a module restarted?** Taken that it needn't, since a status doesn't say that there was a restart. If 3 errors were reported, and the module restarts and counts 3 more, the next report has none. A connector that both damages frames and cuts the power can hide that way. The alternative is a power-up stamp in the status, which changes the frame's format.
+- **Can a module change position without losing power?** Taken that it can't. If one did, the report that finds the change would put all of its old errors down to its new section. The alternative is to leave out the errors of a module that has moved.
+- **Is a 32-bit layout id enough?** Taken that it is. About one pair of chains in four billion shares an id, and then a bus that's kept after the other chain is discovered gives wrong samples, against rule 4. The alternative is a wider id, which changes the frame's format.
 
 ## Rules that must always hold
 1. A module writes only its own window and the shared bookkeeping fields, whatever bytes it's sent.
@@ -21,7 +24,8 @@ SPEC.md is a short brief, so these were decided without the owner.
 - A damaged frame is lost whole, and isn't sent again. Every module is absent for that tick.
 - Latching replaces a module's unsent samples, and taking a window drops them. So discover first, and then latch.
 - A dead module looks the same as a break in the section ahead of it.
-- A section is called silent if a probe through it fails 64 times (the `attempts` of `discover`), and it's the one behind the last module that answers at least half of its probes. So very heavy noise is reported as silence.
+- If a probe fails 64 times (the `attempts` of `discover`), the section that loses the most probes on its way is called silent, unless that probe then gets through after all. So very heavy noise is reported as silence, and noise ahead of a silent section may be named in its place.
+- With fewer than about 32 attempts, noise can get a sound section called silent. At any number, so can an outage that ends while very heavy noise is being located.
 - Discovery fails on a silent section, unless `up_to` stops it short.
 - A discovery that fails may already have given out some windows. If the chain had changed, those modules are absent to the old bus until it recovers.
 - A module that isn't the one discovered at its position stays absent until the chain is discovered again. A report gives that change as its fault, in place of any fault farther down.

@@ -62,7 +62,7 @@ The proofs are about calls that return. "Intact" means that a frame passes the c
 - A module takes a window just when an intact frame offers one to its serial number, channels and position. So unless damage gets past the checksum, no two positions write the same byte, and each writes just where a reading looks for it. This supposes that two different chains don't get the same layout id.
 
 **Readings**
-- The vessel builds each frame with zeros in every window. A reading is either empty, or an intact frame that asked for this tick in this bus's layout.
+- The vessel sends each frame out with zeros in every window. A reading is either empty, or an intact frame that asked for this tick in this bus's layout.
 - `has` is true exactly when that frame reached the module and its window is marked, and `absent()` lists all the other modules in order. `get` gives the number in a marked window, and otherwise none. `samples()` lists what `get` gives for every hydrophone, in order.
 - These steps are proved one by one. That a latched sample comes out of the reading at the end of a whole trip is only tested.
 
@@ -81,7 +81,7 @@ The claims that join the vessel's code to a module's are in proved.stet.
 
 ## What's only tested
 - The whole bus against a model, through generated voyages that mix breaks, silence, glitches, noise, breaks in mid-frame, stalls, restarts, swapped modules and new discoveries. They check every sample, fault and count of errors.
-- Finding a silent or noisy section, or a break that comes during an inspection, and that recovery gets samples flowing again.
+- Finding a silent or noisy section, or a break that comes during an inspection, and that recovery gets samples flowing again. The tests include a fault that comes and goes, and two faults at once. Under noise it's a matter of odds, which fewer `attempts` make worse.
 - That the checksum catches wider damage, under random noise. It's a CRC-32C, so about one badly damaged frame in four billion would pass it.
 - That different chains get different layout ids. An id is a CRC-32C too, so about one pair of chains in four billion shares one. That only matters if a bus is still used after a different chain has been discovered.
 - A break at every section of a 480-module cable, and streaming against a plain version that builds the reply at once.

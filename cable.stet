@@ -21,8 +21,9 @@ pub type Cable { modules: List<Module>, sections: List<Section>, burst: Burst }
   claim every module in @modules { is_idle(module) }
 
 // Returns a sound cable of modules that have just been powered up, nearest first. A burst of 1
-// streams each byte through the whole chain. Larger ones give the same frames, and are faster. The
-// same seed gives the same noise.
+// streams each byte through the whole chain. Larger ones are faster, and give the same frames,
+// except that noise or a break in mid-frame may fall on other bytes. The same seed and burst give
+// the same noise.
 pub fn Cable.new(identities: [Identity], burst: Burst = 16_384, seed: u64 = 0) -> Cable {
   require identities.size <= frame.max_modules
   claim Link.clean_chain(result) == identities
