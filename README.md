@@ -49,6 +49,17 @@ An inspection takes a short round trip for each module, so do one when a reading
 - **`Link`** is the trait that a driver for real hardware implements, with `has_carrier` and `exchange` (link.stet).
 - **`Module`** is one module's firmware, which Cable runs too. Give it samples with `latch`, and the state of the next section with `set_carrier`. Feed it outbound bytes with `pass` and `end`, and returning ones with `pass_back` and `end_back` (sensor.stet).
 
+## Limits
+The owner has settled these.
+
+- A module holds 4 bytes in each direction. It also notes the 17-byte header as it goes by, but doesn't hold it up.
+- A sample is a signed 24-bit number, and a module has 1 to 16 hydrophones.
+- The modules and the vessel share a sample clock, whose ticks don't repeat. Distributing it isn't part of this package.
+- There's no terminator at the tail, so a cable that's already broken when it's discovered looks like a shorter cable.
+- A restart may hide errors. If 3 were reported, and the module restarts and counts 3 more, the next report has none.
+- A module can't change position without losing power. If one did, its old errors would be put down to its new section.
+- A layout's id has 32 bits. About one pair of chains in four billion shares one, and then a bus that's kept after the other chain is discovered gives wrong samples.
+
 ## What's proved
 The proofs are about calls that return. "Intact" means that a frame passes the checksum test.
 
