@@ -53,10 +53,13 @@ fn plain_reply(
   reply.put_le32(u32(100 + reached))
   reply.extend([u8(shape[reached - 1]), 1, 0, 0, 0, 0, 0, 0, 0, 0])
   for index in 0..reached {
-    reply.push(1)
+    var sealed = concat([request[5..9], u32(index + 1).le_bytes(), request[9..17]])
     for channel in 0..shape[index] {
-      reply.extend(u32.wrap(hear(index + 1, channel)).le_bytes()[..3])
+      sealed.extend(u32.wrap(hear(index + 1, channel)).le_bytes()[..3])
     }
+
+    reply.extend(sealed[16..])
+    reply.extend((u64(crc.crc32c(0, sealed)) << 1 | 0x2_0000_0001).le_bytes()[..5])
   }
 
   reply.grow_to(request.size - 4, 0)
@@ -73,7 +76,7 @@ test "streaming gives the plain version's reply" (shape: Shape, burst: SmallBurs
       command: :assign(identity, body_size),
     })
 
-    body_size += 1 + 3 * identity.channels
+    body_size += 5 + 3 * identity.channels
   }
 
   reached = 1 + cut % shape.size

@@ -7,7 +7,7 @@ test "discovery finds the order, whatever the serial numbers are" (modules: [Ide
   var cable = Cable.new(modules)
   bus = Bus.discover(edit cable)
   expect bus.modules() == modules
-  expect bus.frame_size() == 35 + modules.sum(identity => 1 + 3 * identity.channels)
+  expect bus.frame_size() == 35 + modules.sum(identity => 5 + 3 * identity.channels)
 }
 
 test "discovery stops at a break, and refuses a silent section unless it's told to stop short" {

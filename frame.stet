@@ -7,7 +7,7 @@
 //        5     4  the id of the layout that the controller is using
 //        9     8  a probe's sequence number, an assignment, or the tick to collect
 //       17    14  the status of the module that turned the frame around
-//       31     …  the windows, if the frame collects samples
+//       31     …  the windows, if the frame collects samples (window.stet)
 //      end     4  CRC-32C of all that's before it
 //
 // The hops, the status and the checksum are the shared bookkeeping fields. There's no length field,
@@ -72,7 +72,7 @@ pub fn blank(header: Header, body_size: Size) -> List<u8> {
   claim result.size == 31 + body_size + 4 and verdict_of(result) is :intact
   claim hops_in(result) == 0 and has_header(result, header)
 
-  // No window leaves the vessel with a mark or an old value in it.
+  // No window leaves the vessel with a seal or an old value in it.
   claim every i in 17..31 + body_size { result[i] == 0 }
 
   end = body_start + body_size

@@ -10,9 +10,9 @@ pub type Layout {
   // Where each window starts in a frame's body, and then where the last one ends.
   offsets: List<Offset>,
 } where offsets.size == modules.size + 1 and modules.size <= frame.max_modules
-  // Each window has room for a mark and three bytes a channel, and no two overlap.
+  // Each window has room for three bytes a channel and a seal, and no two overlap.
   claim @offsets[0] == 0
-  claim every i, identity in @modules { @offsets[i + 1] == @offsets[i] + 1 + 3 * identity.channels }
+  claim every i, identity in @modules { @offsets[i + 1] == @offsets[i] + 5 + 3 * identity.channels }
   claim every j in 0..@offsets.size {
     every i in 0..j { @offsets[i] < @offsets[j] }
   }
@@ -38,7 +38,7 @@ pub fn Layout.body_size(self) -> Offset { @offsets[@modules.size] }
 // Where a module's window starts in a frame's body.
 pub fn Layout.start(self, position: Position) -> Offset {
   require position <= @modules.size
-  claim result == @modules[..position - 1].sum(identity => 1 + 3 * identity.channels)
+  claim result == @modules[..position - 1].sum(identity => 5 + 3 * identity.channels)
 
   @offsets[position - 1]
 }
@@ -46,7 +46,7 @@ pub fn Layout.start(self, position: Position) -> Offset {
 // Where the byte after a module's window is.
 pub fn Layout.end(self, position: Position) -> Offset {
   require position <= @modules.size
-  claim result == @start(position) + 1 + 3 * @modules[position - 1].channels
+  claim result == @start(position) + 5 + 3 * @modules[position - 1].channels
 
   @offsets[position]
 }
@@ -63,6 +63,6 @@ pub spec fn Layout.agrees_with(self, header: Header) -> Bool {
 
 pub proof fn windows_are_apart(layout: Layout, near: Position, far: Position) {
   require near < far <= layout.modules.size
-  claim layout.start(near) + 1 + 3 * layout.modules[near - 1].channels <= layout.start(far)
-  claim layout.start(far) + 1 + 3 * layout.modules[far - 1].channels <= layout.body_size()
+  claim layout.start(near) + 5 + 3 * layout.modules[near - 1].channels <= layout.start(far)
+  claim layout.start(far) + 5 + 3 * layout.modules[far - 1].channels <= layout.body_size()
 }

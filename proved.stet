@@ -63,7 +63,7 @@ pub proof fn damage_is_counted_once(arrived: [u8], left: [u8], next_counter: u32
   claim if verdict_of(left) is :intact { verdict_of(arrived) is :intact }
 }
 
-// Whatever a bus has collected before, the frame that it puts on the wire has no mark and no old
+// Whatever a bus has collected before, the frame that it puts on the wire has no seal and no old
 // value in any window. A bus treats every driver alike, so Cable stands for them all.
 pub fn windows_leave_empty(edit bus: Bus, edit cable: Cable, tick: u64) {
   claim before Cable.exchange(_, request, _) {

@@ -4,7 +4,7 @@
 import ./controller { Loss, Reply }
 import ./frame { Identity, Position, body_start }
 import ./layout { Layout }
-import ./window { Sample }
+import ./window { Label, Sample }
 
 pub type Reading {
   pub readonly tick: u64,
@@ -14,39 +14,57 @@ pub type Reading {
   pub readonly loss: Loss?,
   layout: Frozen<Layout>,
   bytes: List<u8>,
-}
-  where reached <= layout.modules.size
-    and (reached == 0 or bytes.size >= body_start + layout.body_size())
+  // Whether each module's window came home sealed, as far as the frame is believed.
+  sealed: List<Bool>,
+} where sealed.size <= layout.modules.size
   claim (@reached == 0) == (@loss is not none)
+  claim every index, is_sealed in @sealed {
+    is_sealed == has_window_of(@bytes, @layout, index + 1, @tick)
+  }
 
 internal fn Reading.of(tick: u64, take layout: Frozen<Layout>, take reply: Reply) -> Reading {
   proved require if reply is :answered(answer) { answer.reached >= 1 }
 
   match take reply {
-    :answered(answer) => Reading {
-      tick,
-      reached: answer.reached,
-      loss: none,
-      layout,
-      bytes: answer.bytes,
+    :answered(answer) => {
+      sealed = check_windows(answer.bytes, layout, answer.reached, tick)
+      Reading { tick, reached: answer.reached, loss: none, layout, bytes: answer.bytes, sealed }
     }
-    :lost(loss) => Reading { tick, reached: 0, loss, layout, bytes: [] }
+    :lost(loss) => Reading { tick, reached: 0, loss, layout, bytes: [], sealed: [] }
   }
+}
+
+// Says whether each of the first `count` windows is all there, and sealed for this tick.
+fn check_windows(bytes: [u8], layout: Layout, count: Size, tick: u64) -> List<Bool> {
+  require count <= layout.modules.size
+  claim result.size == count
+  claim every index, is_sealed in result {
+    is_sealed == has_window_of(bytes, layout, index + 1, tick)
+  }
+
+  var sealed = List<Bool>()
+  for position in 1..count + 1 {
+    label = Label { layout: layout.id, position: u32(position), tick }
+    found = bytes.slice(body_start + layout.start(position), body_start + layout.end(position))
+    sealed.push(found is some(whole) and window.is_sealed(whole, label))
+  }
+
+  sealed
 }
 
 // Whether the module at this position sent its samples for this tick.
 pub fn Reading.has(self, position: Position) -> Bool {
-  claim result == @is_marked(position)
+  claim result == @is_delivered(position)
 
-  position <= @reached and window.is_present(@window(position))
+  @sealed.get(position - 1) == true
 }
 
 // Returns none if the module is absent, or has no such channel. Channels are numbered from 0.
 pub fn Reading.get(self, position: Position, channel: Size) -> Sample? {
   claim (result is not none)
-    == (@is_marked(position) and channel < @layout.modules[position - 1].channels)
+    == (@is_delivered(position) and channel < @layout.modules[position - 1].channels)
   claim if result is some(sample) {
-    sample == @number_at(31 + @layout.start(position) + 1 + 3 * channel)
+    sample == @number_at(31 + @layout.start(position) + 3 * channel)
   }
 
   if not @has(position) or channel >= @layout.modules[position - 1].channels { return none }
@@ -76,7 +94,7 @@ pub fn Reading.samples(self) -> List<Sample?> {
 // The positions of the modules that were discovered, and sent no samples for this tick.
 pub fn Reading.absent(self) -> List<Position> {
   claim every position: Position {
-    result.has(position) == (position <= @layout.modules.size and not @is_marked(position))
+    result.has(position) == (position <= @layout.modules.size and not @is_delivered(position))
   }
 
   claim every j in 0..result.size {
@@ -92,14 +110,24 @@ pub fn Reading.absent(self) -> List<Position> {
 }
 
 fn Reading.window(self, position: Position) -> [u8] {
-  require position <= @reached
+  require position <= @sealed.size
 
   @bytes[body_start + @layout.start(position)..body_start + @layout.end(position)]
 }
 
-// Whether the frame got as far as a module, and came back with its window marked.
-spec fn Reading.is_marked(self, position: Position) -> Bool {
-  position <= @reached and @bytes[31 + @layout.start(position)] == 1
+// Whether a frame has the whole of a module's window, with that module's seal for this tick.
+pub spec fn has_window_of(bytes: [u8], layout: Layout, position: Int, tick: u64) -> Bool {
+  1 <= position <= layout.modules.size
+    and 31 + layout.end(position) <= bytes.size
+    and window.has_seal(bytes[31 + layout.start(position)..31 + layout.end(position)], Label {
+      layout: layout.id,
+      position: u32(position),
+      tick,
+    })
+}
+
+spec fn Reading.is_delivered(self, position: Position) -> Bool {
+  position <= @sealed.size and has_window_of(@bytes, @layout, position, @tick)
 }
 
 spec fn channels_in(modules: [Identity]) -> Int { modules.sum(identity => identity.channels) }

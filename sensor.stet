@@ -11,7 +11,7 @@ import ./frame {
   verdict_of,
 }
 import ./relay { Relay, count_after, max_held }
-import ./window { Sample }
+import ./window { Label, Sample }
 
 // Where an outbound frame goes: toward the tail, or back to the vessel. It's `undecided` until the
 // frame's first byte leaves, and doesn't change after that.
@@ -21,10 +21,10 @@ pub type Route = undecided | onward | back
 pub data Sent { size: Size, route: Route }
 
 // A window is only good in the layout, and at the position, for which it was given.
-internal data Assignment { layout: u32, position: Int, offset: Offset }
+internal data Assignment { layout: u32, position: u16, offset: Offset }
 
 // The samples of one tick, ready to go in a window.
-data Latched { tick: u64, bytes: [u8; window.max_size] }
+data Latched { tick: u64, bytes: [u8; window.max_samples_size] }
 
 // What a module knows about the outbound frame that's passing.
 type Passage {
@@ -34,6 +34,7 @@ type Passage {
   status: [u8; status_size] = [0; status_size],
   // The samples are moved here, so that the next tick's can't tear a window that's half written.
   samples: Latched? = none,
+  seal: [u8; window.seal_size] = [0; window.seal_size],
   // An assignment only takes effect once the frame's checksum has been seen.
   offered: Assignment? = none,
   // The checksum of the bytes that have left, as they left, and for proofs, those bytes.
@@ -53,6 +54,12 @@ pub type Module {
   // Samples only go in a frame whose header has passed, and asked for them.
   claim if @passage.samples is some(samples) {
     @outbound.received() >= 17 and @is_asked_for(samples.tick)
+  }
+
+  // They're sealed with the tick that they were latched for, and the module's own place.
+  claim if @passage.samples is some(samples) and @assignment is some(own) {
+    frame.number_in(@passage.seal, 0, 5)
+      == window.seal_of(own.label(samples.tick), samples.bytes[..3 * @identity.channels])
   }
 
   // The header is noted as it arrived, and a window is on offer just if it gives this module one.
@@ -157,7 +164,7 @@ pub fn Module.pass(edit self, input: [u8], edit output: [u8]) -> Sent {
     if @assignment is some(own) and @is_in_window(first + i) {
       output[i]
         == if @passage.samples is some(samples) {
-          samples.bytes[first + i - 31 - own.offset]
+          (samples.bytes[..3 * @identity.channels] + @passage.seal)[first + i - 31 - own.offset]
         } else {
           arrived[i]
         }
@@ -277,9 +284,13 @@ fn Passage.obey(edit self, header: Header, status: Status, edit latched: Latched
   match header.command {
     :probe(_) => {}
     :assign(identity, offset) => if position == header.reach and identity == status.identity {
-      @offered = Assignment { layout: header.layout, position, offset }
+      @offered = Assignment { layout: header.layout, position: header.reach, offset }
     }
-    :collect(tick) => if status.has_window and latched?.tick == tick { @samples = latched.take() }
+    :collect(tick) => if status.has_window and latched is some(samples) and samples.tick == tick {
+      label = Label { layout: header.layout, position: u32(position), tick }
+      @seal = window.seal(label, samples.bytes[..window.samples_size(status.identity.channels)])
+      @samples = latched.take()
+    }
   }
 }
 
@@ -297,7 +308,9 @@ fn Passage.write_fields(
   overlay(edit chunk, start, u16.wrap(@position()).le_bytes(), 0)
   if @route is :back { overlay(edit chunk, start, @status, header_size) }
   if @samples is some(samples) and assignment is some(own) {
-    overlay(edit chunk, start, samples.bytes[..window.size(channels)], body_start + own.offset)
+    size = window.samples_size(channels)
+    overlay(edit chunk, start, samples.bytes[..size], body_start + own.offset)
+    overlay(edit chunk, start, @seal, body_start + own.offset + size)
   }
 }
 
@@ -361,8 +374,12 @@ internal spec fn Assignment.is_given_by(self, bytes: [u8]) -> Bool {
     and @offset == frame.number_in(bytes, 14, 3)
 }
 
+spec fn Assignment.label(self, tick: u64) -> Label {
+  Label { layout: @layout, position: @position, tick }
+}
+
 internal spec fn Module.is_in_window(self, at: Int) -> Bool {
-  @assignment is some(own) and 31 + own.offset <= at < 31 + own.offset + 1 + 3 * @identity.channels
+  @assignment is some(own) and 31 + own.offset <= at < 31 + own.offset + 5 + 3 * @identity.channels
 }
 
 // Whether the passing frame collects this tick, in the layout and at the position of the module's

@@ -105,7 +105,9 @@ fn is_untouched(passed: Passed) -> Bool { passed.bytes[31..61].all(byte => byte 
 
 test "a module writes its samples in the window that it was given" (burst: Burst) {
   var module = assigned(), expected = collect(5, hops: 3)
-  expected[41..48].copy_from([1, 3, 2, 1, 0xff, 0xff, 0xff])
+  expected[41..47].copy_from([3, 2, 1, 0xff, 0xff, 0xff])
+  seal = window.seal(Label { layout: 9, position: 3, tick: 5 }, expected[41..47])
+  expected[47..52].copy_from(seal)
   module.latch(5, [0x01_0203, -1])
   passed = module.stream(collect(5), burst)
   expect passed.bytes[..61] == expected[..61] and frame.verdict(passed.bytes) == :intact
@@ -152,8 +154,9 @@ test "a tick that comes while a window is being written doesn't tear it" {
   module.latch(6, [0x22_2222, 0x22_2222])
   _ = module.pass(bytes[split..], edit output[size..])
   _ = module.end(edit output[61..])
-  expect output[42..48].all(byte => byte == 0x11)
-  expect module.stream(collect(6)).bytes[42..48].all(byte => byte == 0x22)
+  expect output[41..47].all(byte => byte == 0x11)
+  expect window.is_sealed(output[41..52], Label { layout: 9, position: 3, tick: 5 })
+  expect module.stream(collect(6)).bytes[41..47].all(byte => byte == 0x22)
 }
 
 test "whatever it's sent, a module writes only its window and the bookkeeping" (
@@ -168,6 +171,6 @@ test "whatever it's sent, a module writes only its window and the bookkeeping" (
   passed = module.stream(bytes, burst).bytes
   expect passed.size == bytes.size
   for at in 0..bytes.size - 4 {
-    if at is not 0..=1 | 17..=30 | 41..=47 { expect passed[at] == bytes[at] }
+    if at is not 0..=1 | 17..=30 | 41..=51 { expect passed[at] == bytes[at] }
   }
 }
