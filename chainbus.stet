@@ -119,10 +119,14 @@ pub fn Bus.modules(self) -> [Identity] { @layout.modules }
 // The size in bytes of a frame that collects samples.
 pub fn Bus.frame_size(self) -> Size { frame.body_start + @layout.body_size() + frame.checksum_size }
 
-// Sends one frame to collect the samples that the modules latched for this tick.
+// Sends one frame to collect the samples that the modules latched for this tick. If it's damaged,
+// the reading has the modules whose own windows weren't.
 pub fn Bus.collect(edit self, edit link: any Link, tick: u64) -> Reading {
-  claim result.tick == tick and result.is_empty_or_from(tick)
+  claim result.tick == tick and result.is_lost_or_from(tick)
   claim result.is_laid_out_by(@layout)
+
+  // Modules behind the turning point are absent, wherever the frame really went.
+  claim every position: Position { position <= @reach or not result.has(position) }
 
   // The last module ahead of a clean break turns the frame around, and the frame isn't lost.
   claim if (old link).clean_chain() is some(chain) {
@@ -130,7 +134,7 @@ pub fn Bus.collect(edit self, edit link: any Link, tick: u64) -> Reading {
   }
 
   header = Header { reach: u16(@reach), layout: @layout.id, command: :collect(tick) }
-  Reading.of(tick, @layout, @controller.send(edit link, header, @layout.body_size()))
+  Reading.of(tick, @layout, @reach, @controller.send(edit link, header, @layout.body_size()))
 }
 
 // Probes each module in turn, with a short frame for each, and reports where the chain ends and

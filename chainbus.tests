@@ -122,11 +122,11 @@ test "a sample of zero isn't an absent one" {
   expect bus.collect(edit cable, 0).samples() == [0, none]
 }
 
-test "a lost frame has no samples" {
+test "a frame that brings no window home has no samples" {
   var cable = five_modules(), bus = Bus.discover(edit cable)
   _ = bus.listen(edit cable, 1)
   (condition, loss) =
-    each((Condition.silent, Loss.no_reply), (Condition.breaking(130), Loss.damaged))
+    each((Condition.silent, Loss.no_reply), (Condition.breaking(140), Loss.damaged))
   cable.set_condition(3, condition)
   reading = bus.listen(edit cable, 2)
   expect reading.absent() == [1, 2, 3, 4, 5] and reading.loss == loss and reading.reached == 0
@@ -180,7 +180,7 @@ test "a break at any byte of a passing frame is named exactly" {
   section = each(1..=3)
   for after in 0..2 * bus.frame_size() {
     cable.set_condition(section, :breaking(after))
-    expect bus.listen(edit cable, u64(after)).absent().has(section)
+    expect bus.listen(edit cable, u64(after)).loss is not none
     report = bus.inspect(edit cable)
     expect report.fault == :broken(section)
     expect (report.last_reachable?.position else 0) == section - 1
@@ -223,13 +223,13 @@ test "modules beyond those that were discovered are a change" {
   expect bus.inspect(edit cable).fault == :changed(4)
 }
 
-test "a noisy cable loses frames, and never gives a wrong sample" (seed: u64, burst: Burst) {
+test "a noisy cable damages frames, and never gives a wrong sample" (seed: u64, burst: Burst) {
   var cable = Cable.new(identities([1, 2, 3, 4, 5]), burst, seed), bus = Bus.discover(edit cable)
   for section in [2, 5] { cable.set_condition(section, :noisy(4000)) }
   var lost = 0
   for tick in 0..40 {
     reading = bus.listen(edit cable, u64(tick))
-    expect reading.absent().size == if reading.loss is none { 0 } else { 5 }
+    expect reading.absent().is_empty() or reading.loss == :damaged
     if reading.loss is not none { lost += 1 }
   }
 
@@ -240,7 +240,7 @@ fn errors_on(section: Int, outbound: u32, returning: u32) -> SectionErrors {
   SectionErrors { section, outbound, returning }
 }
 
-test "any flipped bit loses the frame, and is counted against its own wire alone" {
+test "any flipped bit damages the frame, and is counted against its own wire alone" {
   var cable = Cable.new(identities([1, 1, 1])), bus = Bus.discover(edit cable)
   section = each(1..=3)
   direction = each(Direction.all)

@@ -9,14 +9,16 @@ import ./relay
 // How many times a probe or an assignment is sent before the controller gives up on it.
 pub type Attempts = Int where it >= 1
 
-// Why a frame was no use. A `stray` reply is undamaged, but isn't an answer to the frame that was
-// sent. It may be a late answer to an earlier one.
+// Why a frame wasn't answered. A `damaged` one may still have some sound windows. A `stray` reply
+// is undamaged, but isn't an answer to the frame that was sent. It may be a late answer to an
+// earlier one.
 pub type Loss = no_reply | damaged | stray
 
 // A frame that came back intact, from the module at position `reached`.
 pub data Answer { reached: Size, status: Status, bytes: List<u8> }
 
-pub type Reply = answered(Answer) | lost(Loss)
+// A frame that's lost has whatever came back in its place.
+pub type Reply = answered(Answer) | lost(Loss, List<u8>)
 
 // The modules that could be reached, nearest first. If `ends_in_silence`, the last of them senses
 // another, from which little or nothing comes back intact.
@@ -51,7 +53,7 @@ pub fn Controller.send(edit self, edit link: any Link, header: Header, body_size
       and if header.reach >= 1 {
         match result {
           :answered(answer) => is_answer_from(chain, header.reach, answer)
-          :lost(_) => chain.is_empty()
+          :lost(_, _) => chain.is_empty()
         }
       }
   }
@@ -73,13 +75,20 @@ fn Controller.receive(edit self, request: [u8], take reply: List<u8>) -> Reply {
   // The vessel watches the lead-in as a module watches its own wires.
   claim @return_errors == relay.count_after(old @return_errors, reply)
 
-  if reply.is_empty() { return :lost(:no_reply) }
+  // A damaged reply is kept just as it came.
+  claim match result {
+    :answered(answer) => answer.bytes == reply
+    :lost(loss, bytes) => bytes == reply
+      and (loss is :damaged) == (not reply.is_empty() and frame.verdict_of(reply) is not :intact)
+  }
+
+  if reply.is_empty() { return :lost(:no_reply, reply) }
 
   verdict = frame.verdict(reply)
   if verdict is :intact { return match_reply(request, reply) }
   if verdict is :damaged { @return_errors = @return_errors +% 1 }
   @has_seen_damage = true
-  :lost(:damaged)
+  :lost(:damaged, reply)
 }
 
 // An answer is an undamaged frame of the right size, with the header that was sent.
@@ -110,12 +119,12 @@ fn match_reply(request: [u8], take reply: List<u8>) -> Reply {
 
   if reply.size != request.size
       or reply[hops_size..header_size] != request[hops_size..header_size] {
-    return :lost(:stray)
+    return :lost(:stray, reply)
   }
 
   reached = frame.hops(reply)
-  if not (1 <= reached <= frame.reach(request)) { return :lost(:stray) }
-  status = Status.decode(reply[header_size..body_start]) else return :lost(:stray)
+  if not (1 <= reached <= frame.reach(request)) { return :lost(:stray, reply) }
+  status = Status.decode(reply[header_size..body_start]) else return :lost(:stray, reply)
   :answered(Answer { reached, status, bytes: reply })
 }
 

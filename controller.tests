@@ -15,7 +15,7 @@ fn real_reply() -> List<u8> {
 
 fn Controller.loss_on(edit self, bytes: [u8]) -> Loss? {
   var link = Replay { bytes }
-  if @send(edit link, header, 0) is :lost(loss) { loss } else { none }
+  if @send(edit link, header, 0) is :lost(loss, _) { loss } else { none }
 }
 
 fn Walk.serials(self) -> List<Int> { @statuses.map(status => Int(status.identity.serial)) }

@@ -8,9 +8,9 @@ import ./window { Label, Sample }
 
 pub type Reading {
   pub readonly tick: u64,
-  // The position of the module that turned the frame around, or 0 if the frame was lost.
+  // The position of the module that turned the frame around, or 0 if there's a `loss`.
   pub readonly reached: Size,
-  // Why the frame was lost, if it was.
+  // What went wrong with the frame, if anything did. A damaged one still gives its sound windows.
   pub readonly loss: Loss?,
   layout: Frozen<Layout>,
   bytes: List<u8>,
@@ -22,15 +22,34 @@ pub type Reading {
     is_sealed == has_window_of(@bytes, @layout, index + 1, @tick)
   }
 
-internal fn Reading.of(tick: u64, take layout: Frozen<Layout>, take reply: Reply) -> Reading {
+// `reach` is where the frame was told to turn around. Damage can send it farther than that.
+internal fn Reading.of(
+  tick: u64,
+  take layout: Frozen<Layout>,
+  reach: Position,
+  take reply: Reply,
+) -> Reading {
   proved require if reply is :answered(answer) { answer.reached >= 1 }
+
+  // Whether a module is delivered depends on no bytes but those of its own window.
+  claim every position: Position {
+    result.has(position) == match reply {
+      :answered(answer) =>
+        position <= answer.reached and has_window_of(answer.bytes, layout, position, tick)
+      :lost(loss, bytes) =>
+        loss is :damaged and position <= reach and has_window_of(bytes, layout, position, tick)
+    }
+  }
 
   match take reply {
     :answered(answer) => {
       sealed = check_windows(answer.bytes, layout, answer.reached, tick)
       Reading { tick, reached: answer.reached, loss: none, layout, bytes: answer.bytes, sealed }
     }
-    :lost(loss) => Reading { tick, reached: 0, loss, layout, bytes: [], sealed: [] }
+    :lost(loss, bytes) => {
+      sealed = check_windows(bytes, layout, if loss is :damaged { reach } else { 0 }, tick)
+      Reading { tick, reached: 0, loss, layout, bytes, sealed }
+    }
   }
 }
 
@@ -148,8 +167,8 @@ spec fn Reading.number_at(self, at: Int) -> Int {
   if unsigned < 1 << 23 { unsigned } else { unsigned - (1 << 24) }
 }
 
-// Whether the reading either has no samples, or is an undamaged frame that collected this tick.
-pub spec fn Reading.is_empty_or_from(self, tick: u64) -> Bool {
+// Whether the reading either owns up to a loss, or is an undamaged frame that collected this tick.
+pub spec fn Reading.is_lost_or_from(self, tick: u64) -> Bool {
   @reached == 0
     or (frame.verdict_of(@bytes) is :intact
       and @bytes[4] == 3

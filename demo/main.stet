@@ -11,14 +11,15 @@ fn echo(tick: u64, position: Int, channel: Int) -> Sample {
 fn listen(edit bus: Bus, edit cable: Cable, tick: u64) {
   cable.latch(tick, (position, channel) => echo(tick, position, channel))
   reading = bus.collect(edit cable, tick)
-  if reading.loss is some(loss) {
+  if reading.loss is some(loss) and loss is not :damaged {
     Console.print("  tick {tick}: the frame was lost ({loss.name})")
     return
   }
 
   tail = reading.get(module_count, 0).map(sample => "hears {sample}") else "is absent"
   present = module_count - reading.absent().size
-  Console.print("  tick {tick}: {present} modules are present, and the tail {tail}")
+  damage = if reading.loss is :damaged { " in a damaged frame" } else { "" }
+  Console.print("  tick {tick}: {present} modules are present{damage}, and the tail {tail}")
 }
 
 fn main() {

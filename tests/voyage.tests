@@ -88,8 +88,31 @@ type Voyage {
   moment: Int = 0,
 }
 
-// Whether a mishap costs the next frame of samples.
-type Risk = safe | at_risk | doomed
+// What a mishap does to the next frame of samples. A flip is of a bit in the byte at this offset.
+type Risk = safe | noise | flip(Place, Direction, Int) | cut
+
+// Whether a module that has samples to send is delivered, or none if it may or may not be.
+fn Model.delivers(self, position: Place, risk: Risk) -> Bool? {
+  if position > min(@reach, @reachable()) or not @has_window(position) { return false }
+  comes_back = @turner() > 0
+  match risk {
+    :safe => comes_back
+    :noise | :cut => none
+
+    // A damaged header may send a frame into a silent section, or turn it around short of one.
+    :flip(section, :outbound, 0..=16) => if position < section and not @ends_in_silence() {
+      true
+    } else {
+      none
+    }
+    :flip(section, direction, at) => {
+      start = 31 + @discovered[..position - 1].sum(module => 5 + 3 * module.channels)
+      is_in_window = start <= at < start + 5 + 3 * @discovered[position - 1].channels
+      is_written = direction is :returning or position < section
+      comes_back and not (is_in_window and is_written)
+    }
+  }
+}
 
 fn Voyage.new(is_bytewise: Bool, attempts: Int, seed: u64 = 0) -> Voyage {
   plugged = List.filled_by(size, index => identity(index + 1))
@@ -144,28 +167,31 @@ fn Voyage.weather(edit self, action: Action, section: Place, mishap: Mishap) {
   comes_back = goes_out and (not is_collecting or @model.turner() > 0)
   match mishap {
     :glitch(direction, bit) => {
-      @cable.set_condition(section, :glitch(direction, bit % (8 * frame_size)))
+      flipped = bit % (8 * frame_size)
+      @cable.set_condition(section, :glitch(direction, flipped))
       is_hit = if direction is :outbound { goes_out } else { comes_back }
 
       // Damage on the way into the vessel is counted by the bus that sent the frame.
       is_new_bus = action is :discover(_) and section == 1 and direction is :returning
       if is_hit and not is_new_bus { @ledger.add(section, direction, 1, 1) }
-      @act(action, if is_hit { :doomed } else { :safe })
+      @act(action, if is_hit { :flip(section, direction, flipped / 8) } else { :safe })
     }
     :noise => {
       // This spoils about one probe in five, which is far too few to pass for silence.
       @cable.set_condition(section, :noisy(3000))
       if goes_out { @ledger.start_noise(section) }
-      @act(action, if goes_out { :at_risk } else { :safe })
+      @act(action, if goes_out { :noise } else { :safe })
     }
     :snap(bytes) => {
       @cable.set_condition(section, :breaking(bytes % (2 * frame_size)))
       if goes_out {
         for direction in Direction.all { @ledger.add(section, direction, 0, 1) }
-        @model.sections[section - 1] = :broken
+
+        // A frame of samples may bring some home from behind the section before it breaks.
+        if not is_collecting { @model.sections[section - 1] = :broken }
       }
 
-      @act(action, if goes_out { :doomed } else { :safe })
+      @act(action, if goes_out { :cut } else { :safe })
     }
   }
 
@@ -198,14 +224,14 @@ fn Voyage.collect(edit self, stalled: Place?, risk: Risk) {
   })
 
   reading = @bus.collect(edit @cable, @tick)
-  is_lost = risk is :doomed or (risk is :at_risk and reading.loss is not none)
-  turner = if is_lost { 0 } else { @model.turner() }
+  met = if risk is :noise and reading.loss is none { Risk.safe } else { risk }
+  turner = if met is :safe { @model.turner() } else { 0 }
   expect reading.reached == turner and (reading.loss is none) == (turner > 0)
 
   var samples = List<Sample?>(), absent = List<Int>()
   for index, module in @model.discovered {
     position = index + 1
-    is_heard = position <= turner and @model.has_window(position) and stalled != position
+    is_heard = stalled != position and (@model.delivers(position, met) else reading.has(position))
     if not is_heard { absent.push(position) }
     for channel in 0..module.channels {
       samples.push(if is_heard { sound(moment, position, channel) } else { none })
