@@ -8,7 +8,7 @@ pub module
 
 import ./cable
 import ./controller { Controller, Walk }
-import ./frame { Header, Status }
+import ./frame { Command, Header, Status }
 import ./layout { Layout }
 import ./link
 import ./reading
@@ -160,7 +160,7 @@ pub fn Bus.recover(edit self, edit link: any Link) -> Report {
 
   walk = @controller.survey(edit link, @layout.id)
   var found = @report_on(walk)
-  found.without_window.retain(position => not @assign(edit link, position))
+  found.without_window.retain(position => not @assign(edit link, position, restores: true))
 
   // A silent lead-in has no module ahead of it, so frames may as well go on being sent to the tail.
   stops_short = walk.ends_in_silence and 1 <= walk.statuses.size < @layout.modules.size
@@ -182,7 +182,7 @@ fn Bus.report_on(edit self, walk: Walk) -> Report {
 
 // Returns whether the module took its window. A reply can only be intact if the frame was intact as
 // it passed the module, so there's no separate acknowledgment.
-fn Bus.assign(edit self, edit link: any Link, position: Position) -> Bool {
+fn Bus.assign(edit self, edit link: any Link, position: Position, restores: Bool = false) -> Bool {
   require position <= @layout.modules.size
   claim if (old link).clean_chain() is some(chain) {
     link.clean_chain() == chain
@@ -190,7 +190,8 @@ fn Bus.assign(edit self, edit link: any Link, position: Position) -> Bool {
   }
 
   identity = @layout.modules[position - 1]
-  command = frame.Command.assign(identity, @layout.start(position))
+  offset = @layout.start(position)
+  command: Command = if restores { :restore(identity, offset) } else { :assign(identity, offset) }
   header = Header { reach: u16(position), layout: @layout.id, command }
   answer = @controller.ask(edit link, header) else return false
   answer.reached == position and answer.status.identity == identity

@@ -346,6 +346,26 @@ test "recovery gives a restarted module its window, but not a stranger" {
   expect bus.listen(edit cable, 2).absent() == [4]
 }
 
+test "recovery leaves a restarted module the samples that it has latched since" {
+  var cable = five_modules(), bus = Bus.discover(edit cable)
+  cable.replace(2, bus.modules()[1])
+  cable.latch(1, (position, channel) => sound(1, position, channel))
+  _ = bus.recover(edit cable)
+  reading = bus.collect(edit cable, 1)
+  expect reading.absent().is_empty() and reading.get(2, 1) == sound(1, 2, 1)
+}
+
+test "a probe that's damaged into asking for the latched tick doesn't use its samples up" {
+  var cable = five_modules(), bus = Bus.discover(edit cable)
+
+  // Discovery sent six probes, so the next is number 7.
+  tick = u64(7)
+  cable.latch(tick, (position, channel) => sound(tick, position, channel))
+  cable.set_condition(1, :glitch(:outbound, 8 * 4 + 1))
+  expect bus.recover(edit cable).errors == [errors_on(1, 1, 0)]
+  expect bus.collect(edit cable, tick).absent().is_empty()
+}
+
 test "recovery says which modules it couldn't give a window" {
   var cable = five_modules(), bus = Bus.discover(edit cable)
   for position in [2, 4] { cable.replace(position, bus.modules()[position - 1]) }

@@ -33,7 +33,7 @@ pub type Controller {
   has_seen_damage: Bool = false,
   // How many replies were damaged on the lead-in, where there's no module to count them. It wraps.
   pub readonly return_errors: u32 = 0,
-  // The header of each frame that has been sent to assign a window.
+  // The header of each frame that has been sent to give a module a window.
   pub readonly assignments: ProofOnly<List<Header>> = proof_only([]),
 }
   claim every method { @attempts == old @attempts }
@@ -59,10 +59,12 @@ pub fn Controller.send(edit self, edit link: any Link, header: Header, body_size
   }
 
   claim @assignments
-    == old @assignments + if header.command is :assign(_, _) { [header] } else { [] }
+    == old @assignments
+      + if header.command is :assign(_, _) | :restore(_, _) { [header] } else { [] }
 
-  @assignments =
-    proof_only(@assignments + if header.command is :assign(_, _) { [header] } else { [] })
+  @assignments = proof_only(
+    @assignments + if header.command is :assign(_, _) | :restore(_, _) { [header] } else { [] }
+  )
   request = frame.blank(header, body_size)
   var reply = List<u8>()
   link.exchange(request, edit reply)

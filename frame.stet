@@ -3,7 +3,7 @@
 //   offset  size
 //        0     2  hops: how many modules the frame has reached. Each adds one, and that's its position
 //        2     2  reach: the position of the module that is to turn the frame around
-//        4     1  kind: 1 for a probe, 2 to assign a window, 3 to collect samples
+//        4     1  kind: 1 for a probe, 2 to assign a window, 3 to collect samples, 4 to restore a window
 //        5     4  the id of the layout that the controller is using
 //        9     8  a probe's sequence number, an assignment, or the tick to collect
 //       17    14  the status of the module that turned the frame around
@@ -36,7 +36,8 @@ pub type Offset = Int where 0 <= it < 1 << 24
 // What a module is, wherever it's plugged in.
 pub data Identity { serial: u32, channels: Channels }
 
-pub type Command = probe(u64) | assign(Identity, Offset) | collect(u64)
+// Both `assign` and `restore` give a module a window, but only `assign` drops what it has latched.
+pub type Command = probe(u64) | assign(Identity, Offset) | collect(u64) | restore(Identity, Offset)
 
 pub data Header { reach: u16, layout: u32, command: Command }
 
@@ -105,8 +106,8 @@ pub fn Header.encode(self) -> [u8; header_size] {
       bytes[4] = 1
       bytes.store_le64(9, sequence)
     }
-    :assign(identity, offset) => {
-      bytes[4] = 2
+    :assign(identity, offset) | :restore(identity, offset) => {
+      bytes[4] = if @command is :assign(_, _) { 2 } else { 4 }
       bytes.store_le32(9, identity.serial)
       bytes.store_le32(13, u32(offset * 256 + identity.channels))
     }
@@ -125,9 +126,10 @@ pub fn Header.decode(bytes: [u8; header_size]) -> Header? {
 
   command: Command = match bytes[4] {
     1 => :probe(bytes.load_le64(9))
-    2 => {
+    2 | 4 => {
       identity = Identity { serial: bytes.load_le32(9), channels: try Channels.of(bytes[13]) }
-      :assign(identity, bytes.load_le32(13) >> 8)
+      offset = bytes.load_le32(13) >> 8
+      if bytes[4] == 2 { :assign(identity, offset) } else { :restore(identity, offset) }
     }
     3 => :collect(bytes.load_le64(9))
     else => return none
@@ -198,12 +200,14 @@ pub spec fn has_header(bytes: [u8], header: Header) -> Bool {
       :assign(identity, offset) =>
         bytes[4] == 2 and has_identity(bytes, 9, identity) and number_in(bytes, 14, 3) == offset
       :collect(tick) => bytes[4] == 3 and number_in(bytes, 9, 8) == tick
+      :restore(identity, offset) =>
+        bytes[4] == 4 and has_identity(bytes, 9, identity) and number_in(bytes, 14, 3) == offset
     }
 }
 
 // Whether a frame begins with any header at all.
 pub spec fn is_understood(bytes: [u8]) -> Bool {
-  bytes.size >= 17 and (bytes[4] is 1 | 3 or (bytes[4] == 2 and 1 <= bytes[13] <= 16))
+  bytes.size >= 17 and (bytes[4] is 1 | 3 or (bytes[4] is 2 | 4 and 1 <= bytes[13] <= 16))
 }
 
 pub spec fn verdict_of(bytes: [u8]) -> Verdict {

@@ -54,7 +54,7 @@ pub fn Layout.end(self, position: Position) -> Offset {
 // Whether a frame either assigns no window, or gives the module that was discovered at its reach
 // the window that this layout has for it.
 pub spec fn Layout.agrees_with(self, header: Header) -> Bool {
-  :assign(identity, offset) = header.command else return true
+  (:assign(identity, offset) | :restore(identity, offset)) = header.command else return true
   header.layout == @id
     and 1 <= header.reach <= @modules.size
     and identity == @modules[header.reach - 1]

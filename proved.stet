@@ -73,6 +73,26 @@ pub fn windows_leave_empty(edit bus: Bus, edit cable: Cable, tick: u64) {
   _ = bus.collect(edit cable, tick)
 }
 
+// Recovery uses up no latched samples. It only sends frames that have no windows, and none of them
+// is an assignment.
+pub fn recovery_sends_short_frames(edit bus: Bus, edit cable: Cable) {
+  claim before Cable.exchange(_, request, _) { request.size == 35 and request[4] != 2 }
+
+  _ = bus.recover(edit cable)
+}
+
+// Such a frame leaves a module its samples, unless damage makes it an assignment and gets past the
+// checksum.
+pub fn a_short_frame_leaves_samples(edit module: Module) {
+  spec arrived = (old module).arrived()
+  claim if arrived.size <= 35 and (verdict_of(arrived) is not :intact or arrived.get(4) != 2) {
+    module.keeps_samples_of(old module)
+  }
+
+  var output = [u8(0); 4]
+  _ = module.end(edit output)
+}
+
 // The brief's rule about a break, from end to end: the vessel's code, the firmware and the
 // simulator together, for any chain, any section and any burst.
 pub fn a_clean_break_is_named(

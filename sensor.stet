@@ -32,11 +32,12 @@ type Passage {
   route: Route = :undecided,
   // This is a snapshot, so that a counter can't change when half of it has been sent.
   status: [u8; status_size] = [0; status_size],
-  // The samples are moved here, so that the next tick's can't tear a window that's half written.
+  // The samples are copied here, so that the next tick's can't tear a window that's half written.
   samples: Latched? = none,
   seal: [u8; window.seal_size] = [0; window.seal_size],
   // An assignment only takes effect once the frame's checksum has been seen.
   offered: Assignment? = none,
+  drops_samples: Bool = false,
   // The checksum of the bytes that have left, as they left, and for proofs, those bytes.
   checksum: u32 = 0,
   left: ProofOnly<List<u8>> = proof_only([]),
@@ -68,6 +69,7 @@ pub type Module {
     some(offered) => @arrived().size >= 17
       and is_offer(@passage.header, @identity)
       and offered.is_given_by(@passage.header)
+      and @passage.drops_samples == (@passage.header[4] == 2)
     none => @arrived().size < 17 or not is_offer(@passage.header, @identity)
   }
 
@@ -146,9 +148,9 @@ pub fn Module.pass(edit self, input: [u8], edit output: [u8]) -> Sent {
       and status.return_errors == @returning.errors
   }
 
-  // If it writes its window, that's with the samples that it had latched, which are then used up.
-  claim @passage.samples == old @passage.samples
-    or (@passage.samples == old @latched and @latched is none)
+  // If it writes its window, that's with the samples that it had latched. `end` uses them up.
+  claim @passage.samples == old @passage.samples or @passage.samples == old @latched
+  claim @latched == old @latched
   claim if (old self).arrived().size < 17 <= @arrived().size
       and old @latched is some(latched)
       and @is_asked_for(latched.tick) {
@@ -156,9 +158,7 @@ pub fn Module.pass(edit self, input: [u8], edit output: [u8]) -> Sent {
   }
 
   // Once the header has passed, its samples are settled, so a window can't be torn.
-  claim if (old self).arrived().size >= 17 {
-    @passage.samples == old @passage.samples and @latched == old @latched
-  }
+  claim if (old self).arrived().size >= 17 { @passage.samples == old @passage.samples }
 
   claim every i in 0..result.size {
     if @assignment is some(own) and @is_in_window(first + i) {
@@ -187,7 +187,7 @@ pub fn Module.pass(edit self, input: [u8], edit output: [u8]) -> Sent {
       return_errors: @returning.errors,
     }
 
-    @passage.obey(header, status, edit @latched)
+    @passage.obey(header, status, @latched)
   }
 
   @passage.write_fields(@assignment, @identity.channels, start, edit output[..size])
@@ -210,19 +210,30 @@ pub fn Module.end(edit self, edit output: [u8]) -> Sent {
   claim @passage.samples is none
 
   // It takes the window that an undamaged frame gives it, and no other frame can move its window.
-  claim if verdict_of(arrived) is :intact and is_offer(arrived, @identity) {
-    @window() is some(own) and own.is_given_by(arrived) and @latched is none
+  spec takes_window = verdict_of(arrived) is :intact and is_offer(arrived, old @identity)
+  claim if takes_window {
+    @window() is some(own) and own.is_given_by(arrived)
   } else {
-    @window() == (old self).window() and @latched == old @latched
+    @window() == (old self).window()
+  }
+
+  // Samples go when they've been put in a frame that has windows, or when a window is assigned.
+  spec is_sent = arrived.size > 35 and old @passage.samples == old @latched
+  claim if is_sent or (takes_window and arrived[4] == 2) {
+    @latched is none
+  } else {
+    @latched == old @latched
   }
 
   claim never allocates
 
+  // One flipped bit can make a probe ask for samples, but a probe has no room for them.
+  if @outbound.sent > body_start and @latched == @passage.samples { @latched = none }
   if @passage.offered is some(offered) and @outbound.verdict() is :intact {
     @assignment = offered
 
     // The vessel may have restarted, and be about to use the same ticks again.
-    @latched = none
+    if @passage.drops_samples { @latched = none }
   }
 
   sent = Sent { size: @outbound.close(@passage.checksum, edit output), route: @passage.route }
@@ -277,19 +288,21 @@ fn Passage.read_header(edit self, received: Size, input: [u8], has_carrier: Bool
   if end == header_size { Header.decode(@header) } else { none }
 }
 
-fn Passage.obey(edit self, header: Header, status: Status, edit latched: Latched?) {
+fn Passage.obey(edit self, header: Header, status: Status, latched: Latched?) {
   if @route is :back { @status = status.encode() }
 
   position = @position()
   match header.command {
     :probe(_) => {}
-    :assign(identity, offset) => if position == header.reach and identity == status.identity {
+    :assign(identity, offset) | :restore(identity, offset) => if position == header.reach
+        and identity == status.identity {
       @offered = Assignment { layout: header.layout, position: header.reach, offset }
+      @drops_samples = header.command is :assign(_, _)
     }
     :collect(tick) => if status.has_window and latched is some(samples) and samples.tick == tick {
       label = Label { layout: header.layout, position: u32(position), tick }
       @seal = window.seal(label, samples.bytes[..window.samples_size(status.identity.channels)])
-      @samples = latched.take()
+      @samples = samples
     }
   }
 }
@@ -359,10 +372,14 @@ spec fn is_bookkeeping(at: Int) -> Bool { at < 2 or 17 <= at < 31 }
 
 internal spec fn Module.window(self) -> Assignment? { @assignment }
 
-// Whether a frame assigns a window to this module, at the position where the module gets it.
+internal spec fn Module.keeps_samples_of(self, before: Module) -> Bool {
+  @latched == before.latched
+}
+
+// Whether a frame gives this module a window, at the position where the module gets it.
 internal spec fn is_offer(bytes: [u8], identity: Identity) -> Bool {
   bytes.size >= 17
-    and bytes[4] == 2
+    and bytes[4] is 2 | 4
     and frame.hops_in(bytes) + 1 == frame.reach_in(bytes)
     and frame.has_identity(bytes, 9, identity)
 }

@@ -122,6 +122,15 @@ test "samples aren't sent for another tick, or twice" {
   expect is_untouched(module.stream(collect(5)))
 }
 
+test "samples that are latched as a frame passes aren't used up by it" {
+  var module = assigned(), output = [u8(0); 80]
+  module.latch(5, [1, 2])
+  _ = module.pass(collect(5), edit output)
+  module.latch(5, [3, 4])
+  _ = module.end(edit output)
+  expect module.stream(collect(5)).bytes[41] == 3
+}
+
 test "a window isn't used in another layout, or at another position" {
   var module = assigned()
   module.latch(5, [1, 2])
