@@ -1,0 +1,76 @@
+// Decides whether more samples would come home if frames were turned around ahead of some noise.
+import ./frame { Channels, max_channels }
+import ./window
+
+// How many times as many samples are clearly more. It's a few times the error of a trial.
+const clear_gain = 1.1
+
+const probe_bits = 8 * (frame.body_start + frame.checksum_size)
+
+// The bits of a header that have to be right for a module to write: all but those of the reach.
+const header_bits = 8 * (frame.header_size - 2)
+
+// A section, and the module behind it.
+pub data Stage {
+  // The share of probes that cross each wire unharmed.
+  outbound: F64 = 1.0,
+  returning: F64 = 1.0,
+  // This is none if the module wouldn't write a window.
+  channels: Channels?,
+}
+
+pub fn Stage.is_noisy(self) -> Bool { @outbound < 1.0 or @returning < 1.0 }
+
+// Returns the section to turn frames around ahead of, if there is one. Each choice has to be
+// clearly better than the last, so that light noise just ahead of heavy noise isn't named in its
+// place.
+pub fn section_to_give_up(stages: [Stage]) -> Int? {
+  // It's never the lead-in, and never a section that damaged nothing.
+  claim if result is some(section) {
+    2 <= section <= stages.size and stages[section - 1].is_noisy()
+  }
+
+  samples = expected_samples(stages)
+  var given_up: Int? = none, to_beat = samples[stages.size]
+  for index, stage in reverse stages {
+    if index > 0 and stage.is_noisy() and samples[index] > clear_gain * to_beat {
+      given_up = index + 1
+      to_beat = samples[index]
+    }
+  }
+
+  given_up
+}
+
+// For each position from 0, how many samples a frame that's turned around there can be expected to
+// deliver. It supposes that bits are flipped independently.
+fn expected_samples(stages: [Stage]) -> List<F64> {
+  claim result.size == stages.size + 1
+
+  // The share of probes that would get this far unharmed, and that would get home from here.
+  var out = 1.0, home = 1.0
+
+  // The samples that get this far unharmed, by the number of channels in their windows.
+  var carried = [0.0; max_channels + 1], samples: List<F64> = [0.0]
+  for stage in stages {
+    out *= stage.outbound
+    home *= stage.returning
+    var delivered = 0.0
+    for channels in 1..=max_channels {
+      window_bits = 8 * window.size(channels)
+      carried[channels] *= unharmed(window_bits, stage.outbound)
+      if stage.channels == channels {
+        carried[channels] += F64(channels) * unharmed(header_bits, out)
+      }
+
+      delivered += carried[channels] * unharmed(window_bits, home)
+    }
+
+    samples.push(delivered)
+  }
+
+  samples
+}
+
+// The odds that this many bits get through noise that leaves this share of probes unharmed.
+fn unharmed(bits: Int, probe_share: F64) -> F64 { probe_share.pow(F64(bits) / F64(probe_bits)) }
