@@ -7,10 +7,11 @@
 pub module
 
 import ./cable
-import ./controller { Controller, Walk }
+import ./controller { Controller, Walk, trial_size }
 import ./frame { Command, Header, Status }
 import ./layout { Layout }
 import ./link
+import ./noise { Stage, share_unharmed }
 import ./reading
 import ./report
 import ./section
@@ -148,15 +149,20 @@ pub fn Bus.inspect(edit self, edit link: any Link) -> Report {
 }
 
 // Inspects the cable, and then gets as many samples flowing as it can. Modules that have lost their
-// windows get them back, and frames are turned around ahead of a silent section, or else allowed to
-// go all the way. Returns the report, without the modules that have their windows again.
+// windows get them back. Frames are turned around ahead of a silent section, or of a noisy one if
+// that delivers clearly more, or else allowed to go all the way. Returns the report, without the
+// modules that have their windows again.
 pub fn Bus.recover(edit self, edit link: any Link) -> Report {
   claim if (old link).clean_chain() is some(chain) and chain.size <= 65_534 {
     link.clean_chain() == chain
       and result.describes(chain, @modules())
       and result.without_window.is_empty()
+      and result.given_up_for_noise is none
       and @reach == @modules().size
   }
+
+  // A section that's said to be given up is the one just behind the turning point.
+  claim if result.given_up_for_noise is some(section) { 2 <= section and @reach == section - 1 }
 
   walk = @controller.survey(edit link, @layout.id)
   var found = @report_on(walk)
@@ -165,15 +171,41 @@ pub fn Bus.recover(edit self, edit link: any Link) -> Report {
   // A silent lead-in has no module ahead of it, so frames may as well go on being sent to the tail.
   stops_short = walk.ends_in_silence and 1 <= walk.statuses.size < @layout.modules.size
   @reach = if stops_short { walk.statuses.size } else { @layout.modules.size }
+
+  if @controller.has_seen_damage and @measure(edit link, walk, found) is some(stages) {
+    found.given_up_for_noise = noise.section_to_give_up(stages)
+    if found.given_up_for_noise is some(section) { @reach = section - 1 }
+  }
+
   found
 }
 
-// Has this module turn samples around until the next `recover`. One noisy section can spoil every
-// frame, and this gives up the modules behind it to save the rest.
+// Has this module turn samples around until the next `recover`. That gives up the modules behind
+// it.
 pub fn Bus.turn_at(edit self, position: Position) {
   require position <= @modules().size
 
   @reach = position
+}
+
+// Measures the noise on the way to each discovered module that a walk reached. Returns none if it
+// reached none, or if one of them stops answering.
+fn Bus.measure(edit self, edit link: any Link, walk: Walk, found: Report) -> List<Stage>? {
+  reached = try Position.of(min(walk.statuses.size, @layout.modules.size))
+  var stages = List.filled_by(reached, index => {
+    identity = @layout.modules[index]
+    writes = walk.statuses[index].identity == identity and not found.without_window.has(index + 1)
+    Stage { channels: if writes { identity.channels } else { none } }
+  })
+
+  for errors in try @controller.count_damage(edit link, @layout.id, reached) {
+    // Damage to a header can send a probe farther than it was meant to go.
+    edit stage = stages.get(errors.section - 1) else continue
+    stage.outbound = share_unharmed(errors.outbound, trial_size)
+    stage.returning = share_unharmed(errors.returning, trial_size)
+  }
+
+  stages
 }
 
 fn Bus.report_on(edit self, walk: Walk) -> Report {

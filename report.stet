@@ -23,6 +23,8 @@ pub data Report {
   errors: List<SectionErrors>,
   // The positions of discovered modules that answer but have lost their windows, as by a restart.
   without_window: List<Int>,
+  // The section that a recovery has turned frames around ahead of, because of its noise.
+  given_up_for_noise: Int? = none,
 }
 
 Report is Shown {
@@ -37,6 +39,10 @@ Report is Shown {
       some(:silent(section)) => text.add("; section {section} is silent")
       some(:changed(position)) => text.add("; the chain has changed at module {position}")
       none => {}
+    }
+
+    if @given_up_for_noise is some(section) {
+      text.add("; section {section} is given up for noise")
     }
 
     for errors in @errors {
@@ -76,7 +82,7 @@ internal fn Report.of(
       and walk.statuses[position - 1].identity == discovered[position - 1]
   }
 
-  claim result.errors == errors
+  claim result.errors == errors and result.given_up_for_noise is none
 
   var without_window = List<Int>()
   for index, status in walk.statuses {

@@ -245,7 +245,7 @@ fn Voyage.check(edit self, report: Report) {
   last = @model.reachable()
   expect (report.last_reachable?.position else 0) == last
   expect report.last_reachable?.identity == @model.plugged.get(last - 1)
-  expect report.fault == @model.fault()
+  expect report.fault == @model.fault() and report.given_up_for_noise is none
   @ledger.settle(report.errors, last)
 }
 

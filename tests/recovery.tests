@@ -1,0 +1,109 @@
+// What recovery does about noise. test/noisy_survey.stet does the same at full size.
+import chainbus { Bus, Cable, Channels, Condition, Identity }
+import /helpers { FailingCable, identities, sound }
+
+type Survey { cable: Cable, bus: Bus, tick: u64 = 0 }
+
+fn Survey.new(shape: [Channels], seed: u64 = 0) -> Survey {
+  var cable = Cable.new(identities(shape), seed: seed)
+  bus = Bus.discover(edit cable)
+  Survey { cable, bus }
+}
+
+// Returns how many samples are delivered in this many ticks.
+fn Survey.listen(edit self, ticks: Int) -> Int {
+  var delivered = 0
+  for _ in 0..ticks {
+    @tick += 1
+    tick = @tick
+    @cable.latch(tick, (position, channel) => sound(tick, position, channel))
+    delivered += @bus.collect(edit @cable, tick).samples().count(sample => sample is not none)
+  }
+
+  delivered
+}
+
+test "a noisy section is given up until it's repaired, and a break behind it is still named" {
+  var survey = Survey.new([8; 40], u64(each(0..5)))
+  survey.cable.set_condition(31, :noisy(600))
+  survey.cable.set_condition(38, :broken)
+  report = survey.bus.recover(edit survey.cable)
+  expect report.given_up_for_noise == 31
+  expect "{report}".starts_with(
+    "the last reachable module is 37 (serial 137); section 38 is broken"
+      + "; section 31 is given up for noise; section 31 damaged "
+  )
+
+  expect survey.listen(10) == 10 * 30 * 8
+  expect survey.bus.inspect(edit survey.cable).given_up_for_noise is none
+  expect survey.bus.recover(edit survey.cable).given_up_for_noise == 31
+
+  for section in [31, 38] { survey.cable.set_condition(section, :sound) }
+  expect survey.bus.recover(edit survey.cable).given_up_for_noise is none
+  expect survey.listen(10) == 10 * 40 * 8
+}
+
+test "noise is given up ahead of a silent section, and behind a noisy lead-in" {
+  var survey = Survey.new([8; 40])
+  (section, condition) = each((38, Condition.silent), (1, Condition.noisy(2000)))
+  survey.cable.set_condition(section, condition)
+  survey.cable.set_condition(31, :noisy(1200))
+  report = survey.bus.recover(edit survey.cable)
+  expect report.given_up_for_noise == 31 and survey.bus.reach == 30
+  expect report.fault == if condition is :silent { :silent(38) } else { none }
+}
+
+test "a noisy lead-in is never given up" {
+  var survey = Survey.new([8; 5])
+  survey.cable.set_condition(1, :noisy(each(20, 300, 600, 5000)))
+  expect survey.bus.recover(edit survey.cable).given_up_for_noise is none and survey.bus.reach == 5
+}
+
+test "it isn't worth going through noise for modules that won't be heard" {
+  var survey = Survey.new([8; 20])
+  survey.cable.set_condition(5, :noisy(600))
+  expect survey.bus.recover(edit survey.cable).given_up_for_noise is none
+  for position in 6..=20 {
+    survey.cable.replace(position, Identity { serial: 9, channels: 8 })
+  }
+
+  report = survey.bus.recover(edit survey.cable)
+  expect report.given_up_for_noise == 5 and report.fault == :changed(6)
+}
+
+test "recovery does about as well as the better of turning and going through" {
+  set_time_limit(120s)
+  (near, far) = each((8, 8), (1, 16), (16, 1))
+  shape = List.filled_by(30, index => Channels(if index < 10 { near } else { far }))
+  section = each(2, 8, 14, 20)
+  var survey = Survey.new(shape)
+  survey.cable.set_condition(section, :noisy(each(400, 600, 1500, 6000)))
+  through = survey.listen(300)
+  turned = 300 * shape[..section - 1].sum()
+  report = survey.bus.recover(edit survey.cable)
+  expect survey.bus.reach == (report.given_up_for_noise else 31) - 1
+  if report.given_up_for_noise is some(given_up) {
+    expect given_up == section and turned >= through
+  } else {
+    expect 4 * turned < 5 * through
+  }
+}
+
+test "a recovery that meets no damage sends a probe for each module, and one more" {
+  var survey = Survey.new([8; 5])
+  survey.cable.set_condition(4, :noisy(600))
+  _ = survey.bus.recover(edit survey.cable)
+  _ = survey.listen(10)
+  var link = FailingCable { cable: survey.cable, frames_left: 0, section: 4, condition: :sound }
+  expect not survey.bus.recover(edit link).errors.is_empty() and link.frames_left == -6
+}
+
+test "measuring noise uses up no latched samples, whatever their tick" {
+  var survey = Survey.new([8; 5])
+  tick = u64(each(0..40))
+  survey.cable.latch(tick, (position, channel) => sound(tick, position, channel))
+  survey.cable.set_condition(1, :noisy(600))
+  _ = survey.bus.recover(edit survey.cable)
+  survey.cable.set_condition(1, :sound)
+  expect survey.bus.collect(edit survey.cable, tick).absent().is_empty()
+}
