@@ -7,16 +7,17 @@
 pub module
 
 import ./cable
-import ./controller { Controller, Walk, trial_size }
+import ./controller { Controller, Walk }
 import ./frame { Command, Header, Status }
 import ./layout { Layout }
 import ./link
-import ./noise { Stage, share_unharmed }
+import ./noise
 import ./reading
 import ./report
 import ./section
 import ./sensor
 import ./tally { Tally }
+import ./trial
 import ./window
 
 pub type Burst = cable.Burst
@@ -172,7 +173,9 @@ pub fn Bus.recover(edit self, edit link: any Link) -> Report {
   stops_short = walk.ends_in_silence and 1 <= walk.statuses.size < @layout.modules.size
   @reach = if stops_short { walk.statuses.size } else { @layout.modules.size }
 
-  if @controller.has_seen_damage and @measure(edit link, walk, found) is some(stages) {
+  count = min(walk.statuses.size, @layout.modules.size)
+  if @controller.has_seen_damage
+      and trial.measure(edit @controller, edit link, @layout, count) is some(stages) {
     found.given_up_for_noise = noise.section_to_give_up(stages)
     if found.given_up_for_noise is some(section) { @reach = section - 1 }
   }
@@ -186,26 +189,6 @@ pub fn Bus.turn_at(edit self, position: Position) {
   require position <= @modules().size
 
   @reach = position
-}
-
-// Measures the noise on the way to each discovered module that a walk reached. Returns none if it
-// reached none, or if one of them stops answering.
-fn Bus.measure(edit self, edit link: any Link, walk: Walk, found: Report) -> List<Stage>? {
-  reached = try Position.of(min(walk.statuses.size, @layout.modules.size))
-  var stages = List.filled_by(reached, index => {
-    identity = @layout.modules[index]
-    writes = walk.statuses[index].identity == identity and not found.without_window.has(index + 1)
-    Stage { channels: if writes { identity.channels } else { none } }
-  })
-
-  for errors in try @controller.count_damage(edit link, @layout.id, reached) {
-    // Damage to a header can send a probe farther than it was meant to go.
-    edit stage = stages.get(errors.section - 1) else continue
-    stage.outbound = share_unharmed(errors.outbound, trial_size)
-    stage.returning = share_unharmed(errors.returning, trial_size)
-  }
-
-  stages
 }
 
 fn Bus.report_on(edit self, walk: Walk) -> Report {

@@ -2,16 +2,12 @@
 
 must only panic explicitly
 
-import ./frame { Command, Header, Identity, Position, Status, body_start, header_size, hops_size }
+import ./frame { Command, Header, Identity, Status, body_start, header_size, hops_size }
 import ./link { Link }
 import ./relay
-import ./tally { SectionErrors, Tally }
 
 // How many times a probe or an assignment is sent before the controller gives up on it.
 pub type Attempts = Int where it >= 1
-
-// How many probes are sent to measure noise. It puts an estimate within a few percent.
-pub const trial_size = 1024
 
 // Why a frame wasn't answered. A `damaged` one may still have some sound windows. A `stray` reply
 // is undamaged, but isn't an answer to the frame that was sent. It may be a late answer to an
@@ -192,7 +188,7 @@ fn Controller.poll(edit self, edit link: any Link, layout: u32, reach: Size) -> 
   Poll { answers, latest }
 }
 
-fn Controller.next_probe(edit self, layout: u32, reach: Size) -> Header {
+pub fn Controller.next_probe(edit self, layout: u32, reach: Size) -> Header {
   require reach <= frame.max_reach
 
   @sequence = @sequence +% 1
@@ -303,49 +299,6 @@ fn Controller.worst_section(
   }
 
   worst
-}
-
-// Sends `trial_size` probes as far as `reach`, and returns how many of them each section damaged.
-// Returns none if a module on the way can no longer be heard.
-pub fn Controller.count_damage(
-  edit self,
-  edit link: any Link,
-  layout: u32,
-  reach: Position,
-) -> List<SectionErrors>? {
-  // The counters are read from far to near, and then from near to far, so that they don't count the
-  // probes that read the others.
-  var before = List<Status>(), after = List<Status>()
-  for position in reverse 1..=reach { before.push(try @read_status(edit link, layout, position)) }
-  var tally = Tally.new(before.reversed(), @return_errors)
-
-  probe = @next_probe(layout, reach)
-  for _ in 0..trial_size {
-    if not link.has_carrier() { return none }
-    _ = @send(edit link, probe, 0)
-  }
-
-  lead_in_errors = @return_errors
-  for position in 1..=reach { after.push(try @read_status(edit link, layout, position)) }
-  tally.update(after, lead_in_errors)
-}
-
-// This tries harder than `ask`, since a walk may have got through heavy noise by luck.
-fn Controller.read_status(
-  edit self,
-  edit link: any Link,
-  layout: u32,
-  position: Position,
-) -> Status? {
-  probe = @next_probe(layout, position)
-  for _ in 0..trial_size {
-    if not link.has_carrier() { break }
-    if @send(edit link, probe, 0) is :answered(answer) {
-      return if answer.reached == position { answer.status } else { none }
-    }
-  }
-
-  none
 }
 
 // Makes the module that answered the last in the list.

@@ -89,22 +89,3 @@ test "a survey only walks twice if its own probes met damage" {
   _ = controller.survey(edit link, 0)
   expect link.frames_left == -1 - (7 + 6) - 6
 }
-
-test "a trial counts its own probes, against the wires that damaged them" {
-  var cable = five_modules(), controller = Controller.new(1)
-  expect controller.count_damage(edit cable, 0, 5) == []
-  section = each(1, 3, 5)
-  cable.set_condition(section, :noisy(1200))
-  counted = controller.count_damage(edit cable, 0, 5) else panic("the trial was abandoned")
-  [errors] = counted else panic("one section is noisy")
-
-  // That noise damages 22% of probes in each direction.
-  expect errors.section == section and 180 < errors.outbound < 270 and 180 < errors.returning < 270
-}
-
-test "a trial is abandoned if the cable fails while it's going on" {
-  (section, condition) = (each(1, 4), each(Condition.broken, :silent))
-  var link = FailingCable { cable: five_modules(), frames_left: each(0, 500), section, condition }
-  var controller = Controller.new(1)
-  expect controller.count_damage(edit link, 0, 5) is none
-}

@@ -19,10 +19,6 @@ pub data Stage {
   channels: Channels?,
 }
 
-// The share of a trial's probes that a wire didn't damage. Its counter may also have counted some
-// of the probes that were sent to read it.
-pub fn share_unharmed(damaged: u32, sent: Size) -> F64 { F64(max(sent - damaged, 0)) / F64(sent) }
-
 pub fn Stage.is_noisy(self) -> Bool { @outbound < 1.0 or @returning < 1.0 }
 
 // Returns the section to turn frames around ahead of, if there is one. Each choice has to be
