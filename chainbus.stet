@@ -168,18 +168,8 @@ pub fn Bus.recover(edit self, edit link: any Link) -> Report {
   walk = @controller.survey(edit link, @layout.id)
   var found = @report_on(walk)
   found.without_window.retain(position => not @assign(edit link, position, restores: true))
-
-  // A silent lead-in has no module ahead of it, so frames may as well go on being sent to the tail.
-  stops_short = walk.ends_in_silence and 1 <= walk.statuses.size < @layout.modules.size
-  @reach = if stops_short { walk.statuses.size } else { @layout.modules.size }
-
-  count = min(walk.statuses.size, @layout.modules.size)
-  if @controller.has_seen_damage
-      and trial.measure(edit @controller, edit link, @layout, count) is some(stages) {
-    found.given_up_for_noise = noise.section_to_give_up(stages)
-    if found.given_up_for_noise is some(section) { @reach = section - 1 }
-  }
-
+  @reach = @reach_after(walk)
+  if @controller.has_seen_damage { found.given_up_for_noise = @weigh_noise(edit link, walk) }
   found
 }
 
@@ -189,6 +179,36 @@ pub fn Bus.turn_at(edit self, position: Position) {
   require position <= @modules().size
 
   @reach = position
+}
+
+// A silent lead-in has no module ahead of it, so frames may as well go on being sent to the tail.
+fn Bus.reach_after(self, walk: Walk) -> Position {
+  stops_short = walk.ends_in_silence and 1 <= walk.statuses.size < @layout.modules.size
+  if stops_short { walk.statuses.size } else { @layout.modules.size }
+}
+
+// Measures the noise, and moves the reach to suit it. Returns the section that's given up, if any.
+// Noise that stops a walk may still let many windows through, so it looks behind a silence too.
+fn Bus.weigh_noise(edit self, edit link: any Link, walk: Walk) -> Int? {
+  claim if result is some(section) { 2 <= section and @reach == section - 1 }
+
+  heard = trial.walk_on(edit @controller, edit link, @layout, walk)
+  count = min(heard.statuses.size, @layout.modules.size)
+  var stages = try trial.measure(edit @controller, edit link, @layout, count)
+  var farthest = @reach_after(heard)
+  if heard.ends_in_silence
+      and count < @layout.modules.size
+      and trial.estimate_rest(edit @controller, edit link, @layout, count) is some(rest) {
+    stages.extend(rest)
+    farthest = @layout.modules.size
+  }
+
+  // If the trouble has passed, the reach is left to agree with the report.
+  if not stages.any(stage => stage.is_noisy()) { return none }
+
+  given_up = noise.section_to_give_up(stages)
+  @reach = if given_up is some(section) { section - 1 } else { farthest }
+  given_up
 }
 
 fn Bus.report_on(edit self, walk: Walk) -> Report {

@@ -73,4 +73,8 @@ fn expected_samples(stages: [Stage]) -> List<F64> {
 }
 
 // The odds that this many bits get through noise that leaves this share of probes unharmed.
-fn unharmed(bits: Int, probe_share: F64) -> F64 { probe_share.pow(F64(bits) / F64(probe_bits)) }
+fn unharmed(bits: Int, share: F64) -> F64 { share.pow(F64(bits) / F64(probe_bits)) }
+
+// The share of probes that are left unharmed by noise that this many bits get through at these
+// odds.
+pub fn probe_share(bits: Int, odds: F64) -> F64 { odds.pow(F64(probe_bits) / F64(bits)) }

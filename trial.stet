@@ -1,6 +1,6 @@
 // Measures the noise on each section. It only sends probes, so it uses up no latched samples.
-import ./controller { Answer, Controller }
-import ./frame { Position, Status }
+import ./controller { Answer, Controller, Walk }
+import ./frame { Position, Status, header_size, hops_size }
 import ./layout { Layout }
 import ./link { Link }
 import ./noise { Stage }
@@ -9,8 +9,32 @@ import ./tally { Tally }
 // How many probes are sent to measure noise. It puts an estimate within a few percent.
 const trial_size = 1024
 
-// How often a module that has answered before is asked again. It may have been heard by luck.
-const reading_tries = 4096
+// How often a module that a walk didn't hear is probed. One that has been heard is probed far more
+// often before it's given up, since it may have been heard by luck.
+const hearing_tries = 256
+const reading_tries = 16 * hearing_tries
+
+// Carries on from a walk that noise may have stopped, as far as the layout goes.
+pub fn walk_on(
+  edit controller: Controller,
+  edit link: any Link,
+  layout: Layout,
+  take walk: Walk,
+) -> Walk {
+  claim controller.assignments == old controller.assignments
+
+  if not walk.ends_in_silence { return walk }
+  var statuses = take walk.statuses
+  for position in statuses.size + 1..=layout.modules.size {
+    (answer, _) = insist(edit controller, edit link, layout, position, hearing_tries)
+      else return Walk { statuses, ends_in_silence: true }
+
+    if answer.reached != position { break }
+    statuses.push(answer.status)
+  }
+
+  Walk { statuses, ends_in_silence: false }
+}
 
 // Returns the first `count` sections and their modules, or none if one of those can no longer be
 // heard. The modules' counters say how many of a run of probes each wire damaged.
@@ -28,9 +52,10 @@ pub fn measure(
 
   // The counters are read from far to near, and then from near to far, so that they don't count the
   // probes that read the others.
-  var before = List<Status>(), after = List<Status>()
+  var before = List<Status>(), after = List<Status>(), failed_reads = List<Size>()
   for position in reverse 1..=reach {
-    before.push(try read_status(edit controller, edit link, layout, position))
+    (status, _) = try read_status(edit controller, edit link, layout, position)
+    before.push(status)
   }
 
   var tally = Tally.new(before.reversed(), controller.return_errors)
@@ -42,7 +67,9 @@ pub fn measure(
 
   lead_in_errors = controller.return_errors
   for position in 1..=reach {
-    after.push(try read_status(edit controller, edit link, layout, position))
+    (status, failures) = try read_status(edit controller, edit link, layout, position)
+    after.push(status)
+    failed_reads.push(failures)
   }
 
   var stages = after.map(status => {
@@ -52,40 +79,122 @@ pub fn measure(
   for errors in tally.update(after, lead_in_errors) {
     // Damage to a header can send a probe farther than it was meant to go.
     edit stage = stages.get(errors.section - 1) else continue
-    stage.outbound = share_unharmed(errors.outbound)
-    stage.returning = share_unharmed(errors.returning)
+    stage.outbound = share_unharmed(errors.outbound, trial_size + failed_reads[errors.section - 1])
+    stage.returning = share_unharmed(errors.returning, trial_size)
   }
 
   stages
 }
 
-// A counter may also have counted some of the probes that were sent to read it.
-fn share_unharmed(damaged: u32) -> F64 { F64(max(trial_size - Int(damaged), 0)) / F64(trial_size) }
+// Estimates the stages behind the `heard` modules from damaged replies, since no status comes back
+// intact from there. All of their noise is put down to the first, and their modules are taken to
+// have windows. Returns none if most probes don't come back at all.
+pub fn estimate_rest(
+  edit controller: Controller,
+  edit link: any Link,
+  layout: Layout,
+  heard: Size,
+) -> List<Stage>? {
+  require heard < layout.modules.size
+  claim controller.assignments == old controller.assignments
+  claim if result is some(stages) { heard + stages.size <= layout.modules.size }
 
+  tail = layout.modules.size
+  errors_before = try return_errors(edit controller, edit link, layout, heard)
+  hops = try echoes(edit controller, edit link, layout, tail)
+  errors = (try return_errors(edit controller, edit link, layout, heard)) -% errors_before
+  ahead = if heard == 0 {
+    trial_size
+  } else {
+    (try echoes(edit controller, edit link, layout, heard)).size
+  }
+
+  // A break may turn frames around before the tail. Any one count of hops may have been damaged.
+  reached: Int = hops.sorted().get(hops.size / 2) else tail
+  var stages = layout.modules[heard..reached.clamp(heard, tail)].map(identity => Stage {
+    channels: identity.channels,
+  })
+
+  // A loss that's within four standard deviations may be the work of the noise ahead.
+  lost = ahead - hops.size
+  if lost > 0 and lost * lost > 16 * (ahead + hops.size) and edit stages.get(0) is some(first) {
+    // The loss is split between the two wires. A counter may show that the returning one is worse.
+    first.outbound =
+      noise.probe_share(2 * 8 * (header_size - hops_size), F64(hops.size) / F64(ahead))
+    first.returning = min(first.outbound, share_unharmed(errors, trial_size))
+  }
+
+  stages
+}
+
+// Sends a run of probes, and returns the count of hops in each reply that has the rest of its
+// header unharmed. Returns none if most get no reply.
+fn echoes(
+  edit controller: Controller,
+  edit link: any Link,
+  layout: Layout,
+  reach: Position,
+) -> List<u16>? {
+  claim controller.assignments == old controller.assignments
+
+  probe = controller.next_probe(layout.id, reach)
+  header = probe.encode()
+  var hops = List<u16>(), unanswered = 0
+  for _ in 0..trial_size {
+    if unanswered > trial_size / 2 or not link.has_carrier() { return none }
+    bytes = match take controller.send(edit link, probe, 0) {
+      :answered(answer) => answer.bytes
+      :lost(_, reply) => reply
+    }
+
+    if bytes.is_empty() { unanswered += 1 }
+    if bytes.slice(hops_size, header_size) == header[hops_size..] { hops.push(frame.hops(bytes)) }
+  }
+
+  hops
+}
+
+// A counter may also have counted a few frames that damage sent past their reach.
+fn share_unharmed(damaged: u32, sent: Int) -> F64 { F64(max(sent - damaged, 0)) / F64(sent) }
+
+// Reads the counter of returning frames at a position, where 0 is the vessel.
+fn return_errors(
+  edit controller: Controller,
+  edit link: any Link,
+  layout: Layout,
+  position: Size,
+) -> u32? {
+  if position == 0 { return controller.return_errors }
+  (status, _) = try read_status(edit controller, edit link, layout, position)
+  status.return_errors
+}
+
+// Returns a module's status, and how many probes failed before the one that brought it.
 fn read_status(
   edit controller: Controller,
   edit link: any Link,
   layout: Layout,
   position: Position,
-) -> Status? {
-  answer = try insist(edit controller, edit link, layout, position, reading_tries)
-  if answer.reached == position { answer.status } else { none }
+) -> (Status, Size)? {
+  (answer, failures) = try insist(edit controller, edit link, layout, position, reading_tries)
+  if answer.reached == position { (answer.status, failures) } else { none }
 }
 
-// Probes a module until something answers, the carrier goes or the tries run out.
+// Probes a module until something answers, the carrier goes or the tries run out. An answer comes
+// with the number of probes that failed.
 fn insist(
   edit controller: Controller,
   edit link: any Link,
   layout: Layout,
   position: Position,
   tries: Size,
-) -> Answer? {
+) -> (Answer, Size)? {
   claim controller.assignments == old controller.assignments
 
   probe = controller.next_probe(layout.id, position)
-  for _ in 0..tries {
+  for failures in 0..tries {
     if not link.has_carrier() { break }
-    if controller.send(edit link, probe, 0) is :answered(answer) { return answer }
+    if controller.send(edit link, probe, 0) is :answered(answer) { return (answer, failures) }
   }
 
   none

@@ -53,6 +53,45 @@ test "noise is given up ahead of a silent section, and behind a noisy lead-in" {
   expect report.fault == if condition is :silent { :silent(38) } else { none }
 }
 
+test "noise that stops a walk is gone through, as far as a real silence" {
+  var survey = Survey.new([8; 40], u64(each(0..3)))
+  section = each(1, 4)
+  survey.cable.set_condition(section, :noisy(450))
+  survey.cable.set_condition(38, :silent)
+  report = survey.bus.recover(edit survey.cable)
+  expect report.fault == :silent(section) and report.given_up_for_noise is none
+  expect survey.bus.reach == 37 and survey.listen(50) > 50 * 40 * 8 / 4
+}
+
+test "when two noisy sections stop a walk between them, the right one is given up" {
+  var survey = Survey.new([8; 40], u64(each(0..5)))
+  for section in [each(1, 4), 31] { survey.cable.set_condition(section, :noisy(520)) }
+  expect survey.bus.recover(edit survey.cable).given_up_for_noise == 31 and survey.bus.reach == 30
+}
+
+test "noise that no probe gets through is weighed too, though it's called a silence" {
+  var survey = Survey.new([8; 40])
+  (section, spacing, broken, given_up) =
+    each((3, 250, 40, false), (3, 250, 5, true), (3, 20, 40, true), (20, 250, 40, true))
+
+  survey.cable.set_condition(section, :noisy(spacing))
+  survey.cable.set_condition(broken, :broken)
+  report = survey.bus.recover(edit survey.cable)
+  expect report.fault == :silent(section) and report.last_reachable?.position == section - 1
+  expect report.given_up_for_noise == if given_up { some(section) } else { none }
+  turned = 50 * 8 * (section - 1)
+  expect if given_up { survey.listen(50) == turned } else { survey.listen(50) > 2 * turned }
+}
+
+test "a section that swallows frames isn't said to be noisy, even behind one that is" {
+  var survey = Survey.new([8; 40])
+  survey.cable.set_condition(2, :noisy(each(3000, 10_000)))
+  survey.cable.set_condition(30, :silent)
+  report = survey.bus.recover(edit survey.cable)
+  expect report.fault == :silent(30) and report.given_up_for_noise is none
+  expect survey.bus.reach == 29
+}
+
 test "a noisy lead-in is never given up" {
   var survey = Survey.new([8; 5])
   survey.cable.set_condition(1, :noisy(each(20, 300, 600, 5000)))
@@ -77,7 +116,7 @@ test "recovery does about as well as the better of turning and going through" {
   shape = List.filled_by(30, index => Channels(if index < 10 { near } else { far }))
   section = each(2, 8, 14, 20)
   var survey = Survey.new(shape)
-  survey.cable.set_condition(section, :noisy(each(400, 600, 1500, 6000)))
+  survey.cable.set_condition(section, :noisy(each(250, 400, 600, 1500, 6000)))
   through = survey.listen(300)
   turned = 300 * shape[..section - 1].sum()
   report = survey.bus.recover(edit survey.cable)
