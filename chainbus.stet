@@ -162,6 +162,11 @@ pub fn Bus.recover(edit self, edit link: any Link) -> Report {
       and @reach == @modules().size
   }
 
+  // It never assigns a window afresh, which would drop a module's samples.
+  claim every sent in @controller.assignments {
+    sent.command is :restore(_, _) or (old @controller.assignments).has(sent)
+  }
+
   // A section that's said to be given up is the one just behind the turning point.
   claim if result.given_up_for_noise is some(section) { 2 <= section and @reach == section - 1 }
 
@@ -219,8 +224,13 @@ fn Bus.report_on(edit self, walk: Walk) -> Report {
 // it passed the module, so there's no separate acknowledgment.
 fn Bus.assign(edit self, edit link: any Link, position: Position, restores: Bool = false) -> Bool {
   require position <= @layout.modules.size
+  claim every sent in @controller.assignments {
+    (sent.command is :restore(_, _)) == restores or (old @controller.assignments).has(sent)
+  }
+
   claim if (old link).clean_chain() is some(chain) {
     link.clean_chain() == chain
+      and @controller.has_seen_damage == old @controller.has_seen_damage
       and result == (chain.get(position - 1) == @layout.modules[position - 1])
   }
 

@@ -49,6 +49,10 @@ pub fn Controller.new(attempts: Attempts) -> Controller {
 // Sends one frame, once.
 pub fn Controller.send(edit self, edit link: any Link, header: Header, body_size: Size) -> Reply {
   claim if result is :answered(answer) { is_answer_to(header, body_size, answer) }
+  claim if (old link).clean_chain() is not none and header.reach >= 1 {
+    @has_seen_damage == old @has_seen_damage
+  }
+
   claim if (old link).clean_chain() is some(chain) {
     link.clean_chain() == chain
       and if header.reach >= 1 {
@@ -134,6 +138,10 @@ fn match_reply(request: [u8], take reply: List<u8>) -> Reply {
 // Sends a frame that has no windows, until it's answered, the carrier goes or the attempts run out.
 pub fn Controller.ask(edit self, edit link: any Link, header: Header) -> Answer? {
   claim if result is some(answer) { is_answer_to(header, 0, answer) }
+  claim if (old link).clean_chain() is not none and header.reach >= 1 {
+    @has_seen_damage == old @has_seen_damage
+  }
+
   claim if header.command is :probe(_) { @assignments == old @assignments }
   claim every sent in @assignments { sent == header or (old @assignments).has(sent) }
   claim if (old link).clean_chain() is some(chain) {
@@ -158,6 +166,7 @@ pub fn Controller.ask(edit self, edit link: any Link, header: Header) -> Answer?
 fn Controller.poll(edit self, edit link: any Link, layout: u32, reach: Size) -> Poll {
   require 1 <= reach <= frame.max_reach
   claim result.answers <= @attempts
+  claim if (old link).clean_chain() is not none { @has_seen_damage == old @has_seen_damage }
   claim if result.latest is some(answer) { 1 <= answer.reached <= reach }
   claim if (old link).clean_chain() is some(chain) {
     link.clean_chain() == chain and match result.latest {
@@ -199,7 +208,7 @@ pub fn Controller.next_probe(edit self, layout: u32, reach: Size) -> Header {
 // of those were damaged, it takes a second walk to see where.
 pub fn Controller.survey(edit self, edit link: any Link, layout: u32) -> Walk {
   claim if (old link).clean_chain() is some(chain) {
-    link.clean_chain() == chain and result.finds(chain, 65_535)
+    link.clean_chain() == chain and result.finds(chain, 65_535) and not @has_seen_damage
   }
 
   @has_seen_damage = false
@@ -210,6 +219,7 @@ pub fn Controller.survey(edit self, edit link: any Link, layout: u32) -> Walk {
 // Probes one position farther each time, until the chain ends or `up_to` modules have answered.
 pub fn Controller.walk(edit self, edit link: any Link, layout: u32, up_to: Size) -> Walk {
   require up_to <= frame.max_reach
+  claim if (old link).clean_chain() is not none { @has_seen_damage == old @has_seen_damage }
   claim if (old link).clean_chain() is some(chain) {
     link.clean_chain() == chain and result.finds(chain, up_to)
   }
@@ -245,6 +255,7 @@ fn Controller.back_off(
 ) -> Walk {
   require passed.size < frame.max_reach
   claim result.statuses.size <= (old passed).size + 1
+  claim if (old link).clean_chain() is not none { @has_seen_damage == old @has_seen_damage }
 
   // Whatever became of that probe, a chain that's clean by now is found as it is, with no silence.
   claim if (old link).clean_chain() is some(chain)
@@ -283,6 +294,7 @@ fn Controller.worst_section(
 ) -> (Size, Int) {
   require 1 <= unheard <= frame.max_reach
   claim 1 <= result.0 <= unheard and result.1 <= @attempts
+  claim if (old link).clean_chain() is not none { @has_seen_damage == old @has_seen_damage }
   claim if (old link).clean_chain() is some(chain) { link.clean_chain() == chain }
 
   var worst = (unheard, 0), most_lost = 0, behind = 0
