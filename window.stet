@@ -67,6 +67,9 @@ pub fn sample(bytes: [u8], channel: Size) -> Sample {
 }
 
 fn Label.encode(self) -> [u8; 16] {
+  claim frame.number_in(result, 0, 4) == @layout and frame.number_in(result, 4, 4) == @position
+  claim frame.number_in(result, 8, 8) == @tick
+
   var bytes = [u8(0); 16]
   bytes.store_le32(0, @layout)
   bytes.store_le32(4, @position)
