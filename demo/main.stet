@@ -38,14 +38,19 @@ fn main() {
   for tick in 2..6 { listen(edit bus, edit cable, u64(tick)) }
   Console.print("  report: {bus.inspect(edit cable)}")
 
-  Console.print("The connector floods, though it still has a carrier.")
-  cable.set_condition(401, :silent)
+  Console.print("The connector gets worse.")
+  cable.set_condition(401, :noisy(600))
   listen(edit bus, edit cable, 6)
   Console.print("  report: {bus.recover(edit cable)}")
   listen(edit bus, edit cable, 7)
 
+  Console.print("The connector floods, though it still has a carrier.")
+  cable.set_condition(401, :silent)
+  Console.print("  report: {bus.recover(edit cable)}")
+  listen(edit bus, edit cable, 8)
+
   Console.print("A trawler cuts the cable as a frame is passing.")
   cable.set_condition(213, :breaking(5000))
-  for tick in 8..10 { listen(edit bus, edit cable, u64(tick)) }
+  for tick in 9..11 { listen(edit bus, edit cable, u64(tick)) }
   Console.print("  report: {bus.inspect(edit cable)}")
 }
