@@ -6,6 +6,7 @@ These were decided without the owner.
 - **May a cut cost the window just ahead of it?** Taken that it may, if the cut is less than 4 bytes past that window's end. A module takes the last 4 bytes of any frame for its checksum, and rewrites them so that the damage is only counted once, so that window doesn't come home as it was written. The alternative is to let a damaged frame grow by 4 bytes at each section that damages it.
 - **What if a noisy section damages none of recovery's frames?** Taken that nothing is given up, since recovery may then send no more frames, and older errors may be from before a repair. Only two probes cross the last section, so noise near the tail can take several recoveries to find. The alternative is to measure whenever the report has errors.
 - **Is noise that's reported as silence still noise?** Taken that it is, if most probes come back through it, however damaged. The fault is still `silent`, but frames go through the section unless turning them is clearly better, and then it's named as given up for noise.
+- **Does the limit of a third more time for each frame cover narrow modules?** Taken that it's for 8 channels, where a frame takes about a sixth longer. With 1 or 2 channels it takes nearly half as long again, since four more bytes can double a window.
 
 ## Rules that must always hold
 1. A module writes only its own window and the shared bookkeeping fields, whatever bytes it's sent.

@@ -1,5 +1,5 @@
 # chainbus
-A daisy-chain bus for the hydrophone modules in a towed cable, as a Stet package. It numbers the modules by position, gives each a window in a shared frame, and lets each write its samples there as the frame streams past, four bytes late. If a section fails, the last good module turns frames around, and a report says where the fault is.
+A daisy-chain bus for the hydrophone modules in a towed cable, as a Stet package. It numbers the modules by position, gives each a window in a shared frame, and lets each write its samples there as the frame streams past, four bytes late. If a section fails, the last good module turns frames around, and a report says where the fault is. Each window has its own checksum, so a damaged frame still gives the samples that weren't hit.
 
 Add it to a program with `stet add PATH survey/chainbus`, where PATH is this folder.
 
@@ -33,15 +33,15 @@ the last reachable module is 212 (serial 5212); section 213 is broken
 For a longer demo, run `stet build demo/main.stet -o tmp/demo && tmp/demo`.
 
 ## Using it
-Modules are numbered from 1, starting at the vessel, and their channels from 0. Section n is the cable just ahead of module n. A sample is a signed 24-bit number, and a *tick* is the time on the survey's sample clock. The format allows 65,534 modules of 1 to 16 channels, and is described at the top of frame.stet.
+Modules are numbered from 1, starting at the vessel, and their channels from 0. Section n is the cable just ahead of module n. A sample is a signed 24-bit number, and a *tick* is the time on the survey's sample clock. The format allows 65,534 modules of 1 to 16 channels, and is described at the top of frame.stet and window.stet.
 
 | On the vessel | What it does |
 |-|-|
 | `Bus.discover(edit link)` | Finds the modules' order, and gives each a window. |
-| `bus.collect(edit link, tick)` | Sends one frame, and returns a `Reading`. That has `get(position, channel)`, `samples()`, `absent()`, `reached`, and `loss` if the frame was lost. |
+| `bus.collect(edit link, tick)` | Sends one frame, and returns a `Reading`. That has `get(position, channel)`, `samples()`, `absent()`, `reached`, and `loss` if anything went wrong. A `damaged` frame gives each module whose window came home sound, and its `reached` is 0. |
 | `bus.inspect(edit link)` | Returns a `Report`, with the `last_reachable` module, the nearest `fault`, and each section's new `errors`. |
-| `bus.recover(edit link)` | Inspects, gives restarted modules their windows back, and turns frames around ahead of a section that has a carrier but swallows them. |
-| `bus.turn_at(position)` | Gives up the modules behind this one, as when a noisy section is spoiling every frame. |
+| `bus.recover(edit link)` | Inspects, gives restarted modules their windows back, and turns frames around ahead of a section that has a carrier but swallows them, or of a noisy one if that pays. Its report names that one as `given_up_for_noise`. It uses up no latched samples. |
+| `bus.turn_at(position)` | Gives up the modules behind this one, until the next `recover`. |
 
 An inspection takes a short round trip for each module, so do one when a reading changes, and not on every tick.
 
@@ -49,8 +49,18 @@ An inspection takes a short round trip for each module, so do one when a reading
 - **`Link`** is the trait that a driver for real hardware implements, with `has_carrier` and `exchange` (link.stet).
 - **`Module`** is one module's firmware, which Cable runs too. Give it samples with `latch`, and the state of the next section with `set_carrier`. Feed it outbound bytes with `pass` and `end`, and returning ones with `pass_back` and `end_back` (sensor.stet).
 
+## When recovery gives up a noisy section
+If any of its frames comes back damaged, recovery sends 1,024 more probes, and reads from the modules' counters how many of them each wire damaged. From that it works out how many hydrophones' samples each turning point would deliver. It then takes the noisy sections from the tail toward the vessel, and **moves the turning point ahead of one if that should deliver over a tenth more than the best choice so far.** The lead-in is never given up, and nothing is remembered from an earlier recovery.
+
+Very heavy noise is still reported as a `silent` section, but it's weighed in the same way, so frames may go past the last reachable module. If no probe gets through it intact, it's judged by the damaged replies.
+
+- **Noise that spoils none of recovery's frames is missed.** Only two probes cross the last section, three the one before it, and so on. If samples are still being lost near the tail, recover again, or use `turn_at`. A later recovery can miss the same noise, and take the section back.
+- **It supposes that bit errors are independent and steady.** For such noise, the other choice was at most a quarter better in a sweep of single noisy sections, unless the noise was missed. The simulator's errors are more evenly spaced than that. With them, the wrong choice can be several times worse when noise is heavier than 1 bit in 300, and 16-channel windows can be up to two thirds worse off at 1 in 300 to 400.
+- **Behind a section that no probe gets through,** all noise is put down to that section, and every module is taken to have its window. If there's a real silence behind it as well, frames are turned ahead of the noise.
+- **Modules behind the last reachable one don't get their windows back,** even if frames go past it.
+- **If the cable fails during the measuring,** nothing is given up for noise.
+
 ## Limits
-The owner has settled these.
 
 - A module holds 4 bytes in each direction. It also notes the 17-byte header as it goes by, but doesn't hold it up.
 - A sample is a signed 24-bit number, and a module has 1 to 16 hydrophones.
@@ -58,34 +68,38 @@ The owner has settled these.
 - There's no terminator at the tail, so a cable that's already broken when it's discovered looks like a shorter cable.
 - A restart may hide errors. If 3 were reported, and the module restarts and counts 3 more, the next report has none.
 - A module can't change position without losing power. If one did, its old errors would be put down to its new section.
+- A frame that's cut less than 4 bytes past the end of a window can lose that window too, since the next module takes its last bytes for the frame's checksum.
 - A layout's id has 32 bits. About one pair of chains in four billion shares one, and then a bus that's kept after the other chain is discovered gives wrong samples.
 
 ## What's proved
-The proofs are about calls that return. "Intact" means that a frame passes the checksum test.
+The proofs are about calls that return. "Intact" means that a frame passes the checksum test, and "sealed" that a window passes its own, which also covers the layout's id, the module's position and the tick.
 
 **A module**
 - Whatever bytes it's sent, it passes them on in order, and changes only its own window, the count of hops, the status field and the final checksum. It drops a scrap of four bytes or fewer.
 - It never holds back more than four bytes in each direction, and never allocates as it latches or passes them.
-- It writes its window only with the samples that it latched, only once, and only in a frame that asks for their tick, in its window's layout and at its position. It does write them in such a frame.
+- It writes its window only with the samples that it latched, only once, and only in a frame that asks for their tick, in its window's layout and at its position. It does write them in such a frame, over whatever was there, and seals them with their own tick.
+- A frame that has no windows leaves it its samples, unless that's an intact assignment, as discovery sends. Recovery sends only frames with no windows, and no assignments.
 
 **Windows**
 - No two windows in a layout overlap, and a bus only ever offers a module the one that's laid out for it.
 - A module takes a window just when an intact frame offers one to its serial number, channels and position. So unless damage gets past the checksum, no two positions write the same byte, and each writes just where a reading looks for it. This supposes that two different chains don't get the same layout id.
 
 **Readings**
-- The vessel sends each frame out with zeros in every window. A reading is either empty, or an intact frame that asked for this tick in this bus's layout.
-- `has` is true exactly when that frame reached the module and its window is marked, and `absent()` lists all the other modules in order. `get` gives the number in a marked window, and otherwise none. `samples()` lists what `get` gives for every hydrophone, in order.
+- The vessel sends each frame out with zeros in every window. A reading that has no `loss` is an intact frame that asked for this tick in this bus's layout.
+- `has` is true exactly when the module's whole window came back sealed for this tick, and the module isn't behind the turning point. In a damaged frame, that depends on no other bytes. A stray reply gives nothing.
+- `absent()` lists all the other modules in order. `get` gives the number in a delivered window, and otherwise none. `samples()` lists what `get` gives for every hydrophone, in order.
 - These steps are proved one by one. That a latched sample comes out of the reading at the end of a whole trip is only tested.
 
 **Damage**
 - In each direction, a frame leaves a module intact exactly when it arrived intact. Any other leaves flagged, unless it's a scrap.
 - A module, or the vessel, counts a frame once if it arrives damaged and not flagged, and otherwise doesn't count it. So the module behind a sound section never counts a frame again.
 - Given the counters that an inspection read, each one's growth is put down to the wire that it watches. Reading them all in time, through noise and restarts, is only tested.
-- A change to any one byte of an intact frame is caught.
+- A change to any one byte of an intact frame, or of a sealed window, is caught. A window that nobody wrote is never sealed, even with one byte changed.
+- A section that's given up for noise is never the lead-in, and frames are then turned just ahead of it.
 
 **A clean break**
 - If a cable is sound as far as a break or its tail, discovery finds the modules ahead of that in order, and `collect` gets its frame back from the last of them, unless the bus's reach is shorter.
-- `inspect` and `recover` then name that module exactly. Their fault is the first module that has changed since discovery, or else the broken section, or none if every discovered module answers.
+- `inspect` and `recover` then name that module exactly. Their fault is the first module that has changed since discovery, or else the broken section, or none if every discovered module answers. `recover` gives up nothing for noise.
 - This is proved from end to end for `Cable`, which runs the real firmware, at any length and burst, and whatever earlier frames went through. For another driver, it holds if the driver answers as link.stet describes.
 
 The claims that join the vessel's code to a module's are in proved.stet.
@@ -93,13 +107,16 @@ The claims that join the vessel's code to a module's are in proved.stet.
 ## What's only tested
 - The whole bus against a model, through generated voyages that mix breaks, silence, glitches, noise, breaks in mid-frame, stalls, restarts, swapped modules and new discoveries. They check every sample, fault and count of errors.
 - Finding a silent or noisy section, or a break that comes during an inspection, and that recovery gets samples flowing again. The tests include a fault that comes and goes, and two faults at once. Under noise it's a matter of odds, which fewer `attempts` make worse.
-- That the checksum catches wider damage, under random noise. It's a CRC-32C, so about one badly damaged frame in four billion would pass it.
+- What a damaged frame gives, for every flipped bit and every cut of a five-module cable's reply, and the shares that noise leaves on 480 modules.
+- How recovery measures noise and chooses, and that it sends no extra frames if it meets no damage.
+- That the checksums catch wider damage, under random noise. Each is a CRC-32C, so about one badly damaged frame or window in four billion would pass.
+- That a window from another tick, layout or position isn't taken from a damaged frame. Its seal is sure to differ if just one of those does, and two ticks agree in their top 32 bits. Otherwise the odds are again one in four billion.
 - That different chains get different layout ids. An id is a CRC-32C too, so about one pair of chains in four billion shares one. That only matters if a bus is still used after a different chain has been discovered.
 - A break at every section of a 480-module cable, and streaming against a plain version that builds the reply at once.
 
 It hasn't been run on real hardware. A position or a buffer size that's out of range is a caller's mistake, and is checked at run time. So are some indexes and sums in the simulator, the bus and its readings.
 
 ## Speed
-On one core of a recent Xeon, with 480 modules of 8 channels, the simulator discovers the chain in 30 ms, inspects it in 11 ms, and carries a 12 KB frame out and back in 0.5 ms. That's four times as fast as sampling at 500 Hz. A byte at a time, a frame takes 170 ms. Each of these times grows with the square of the number of modules.
+On one core of a recent Xeon, with 480 modules of 8 channels, the simulator discovers the chain in 30 ms, inspects it in 11 ms, and carries a 14 KB frame out and back in 0.55 ms. That's over three times as fast as sampling at 500 Hz. A byte at a time, a frame takes 250 ms. A recovery that measures noise takes about 0.2 s, or up to 2 s if the noise is very heavy. Each of these times grows with the square of the number of modules.
 
 To time it, run `stet build bench/main.stet -o tmp/bench && tmp/bench 480 8 2000 16384`.
