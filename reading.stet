@@ -16,7 +16,7 @@ pub type Reading {
   bytes: List<u8>,
   // Whether each module's window came home sealed, as far as the frame is believed.
   sealed: List<Bool>,
-} where sealed.size <= layout.modules.size
+} where reached <= layout.modules.size and sealed.size <= layout.modules.size
   claim (@reached == 0) == (@loss is not none)
   claim every index, is_sealed in @sealed {
     is_sealed == has_window_of(@bytes, @layout, index + 1, @tick)
