@@ -19,12 +19,11 @@ These were decided without the owner.
 8. Damage to one module's window never costs another module its samples.
 
 ## Other rules
-- A damaged frame isn't sent again. It gives the samples of each module whose window came home as that module wrote it, and the others are absent. Its reading has a `loss` of `damaged`, and a `reached` of 0.
+- A damaged frame isn't sent again. A module whose window it didn't bring home is absent for that tick.
 - Damage to a header on its way out may cost the modules behind that section. On an otherwise sound cable, it never costs those ahead.
 - Modules behind the turning point are absent, even if damage sends a frame past it.
 - A late reply to another tick or another layout gives nothing, damaged or not.
-- Recovery turns frames around ahead of a noisy section if that delivers clearly more hydrophones' samples, and its report names the section. It never gives up the lead-in, and it decides afresh each time.
-- Recovery uses up no latched samples. If none of its frames is damaged, it sends only an inspection's frames and those that give windows back.
+- If none of recovery's frames is damaged, it sends only an inspection's frames and those that give windows back.
 - The errors that recovery meets as it measures noise are in the next report.
 - Latching replaces a module's unsent samples, and discovery drops them. So discover first, and then latch.
 - A dead module looks the same as a break in the section ahead of it.
@@ -36,4 +35,3 @@ These were decided without the owner.
 - A report's errors are those since the last report, or since discovery, and may include some that the discovery's own frames met. Those of a module that's out of reach are reported when it answers again. A module that discovery didn't find reports all that it has counted since it was powered up.
 - If a module's 32-bit counter wraps between two reports, some of its errors may be missed.
 - A frame that's cut short by a break counts as damaged on that section.
-- `recover` undoes `turn_at`.

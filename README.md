@@ -55,8 +55,8 @@ If any of its frames comes back damaged, recovery sends 1,024 more probes, and r
 Very heavy noise is still reported as a `silent` section, but it's weighed in the same way, so frames may go past the last reachable module. If no probe gets through it intact, it's judged by the damaged replies.
 
 - **Noise that spoils none of recovery's frames is missed.** Only two probes cross the last section, three the one before it, and so on. If samples are still being lost near the tail, recover again, or use `turn_at`. A later recovery can miss the same noise, and take the section back.
-- **It supposes that bit errors are independent and steady.** For such noise, the other choice was at most a quarter better in a sweep of single noisy sections, unless the noise was missed. The simulator's errors are more evenly spaced than that. With them, the wrong choice can be several times worse when noise is heavier than 1 bit in 300, and 16-channel windows can be up to two thirds worse off at 1 in 300 to 400.
-- **Behind a section that no probe gets through,** all noise is put down to that section, and every module is taken to have its window. If there's a real silence behind it as well, frames are turned ahead of the noise.
+- **It supposes that bit errors are independent and steady.** For such noise, the other choice was at most a quarter better in a sweep of single noisy sections, unless the noise was missed. The simulator's errors are more evenly spaced than that. With them, the other choice was up to two thirds better for 16-channel modules at 1 bit in 300, and can be many times better in heavier noise.
+- **Behind a section that no probe gets through,** all noise is put down to that section, and every module is taken to have its window. If there's a real silence behind it as well, frames are turned at the last module that could be heard.
 - **Modules behind the last reachable one don't get their windows back,** even if frames go past it.
 - **If the cable fails during the measuring,** nothing is given up for noise.
 
