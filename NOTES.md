@@ -3,10 +3,8 @@
 ## Open questions
 These were decided without the owner.
 
-- **May a cut cost the window just ahead of it?** Taken that it may, if the cut is less than 4 bytes past that window's end. A module takes the last 4 bytes of any frame for its checksum, and rewrites them so that the damage is only counted once, so that window doesn't come home as it was written. The alternative is to let a damaged frame grow by 4 bytes at each section that damages it.
-- **What if a noisy section damages none of recovery's frames?** Taken that nothing is given up, since recovery may then send no more frames, and older errors may be from before a repair. Only two probes cross the last section, so noise near the tail can take several recoveries to find. The alternative is to measure whenever the report has errors.
-- **Is noise that's reported as silence still noise?** Taken that it is, if most probes come back through it, however damaged. The fault is still `silent`, but frames go through the section unless turning them is clearly better, and then it's named as given up for noise.
-- **Does the limit of a third more time for each frame cover narrow modules?** Taken that it's for 8 channels, where a frame takes about a sixth longer. With 1 or 2 channels it takes nearly half as long again, since four more bytes can double a window.
+- **May a spare have a different number of channels?** Taken that it may not, so it's refused until the chain is discovered again. A wider one doesn't fit the window, and a narrower one would change the width of the records. The alternative is to accept a narrower one, with its missing hydrophones absent.
+- **May a module be accepted while it's listed at another position?** Taken that it may, since two modules that have been swapped could otherwise never be accepted. It's listed twice until the other position is accepted too, and is only delivered where it really is.
 
 ## Rules that must always hold
 1. A module writes only its own window and the shared bookkeeping fields, whatever bytes it's sent.
@@ -17,6 +15,8 @@ These were decided without the owner.
 6. A damaged frame is counted against the section that damaged it, and no other.
 7. A module holds at most 4 bytes of a passing frame, however long the frame is.
 8. Damage to one module's window never costs another module its samples.
+9. Accepting a spare, or failing to, uses up no module's latched samples.
+10. The bus only lists modules that it discovered or that the caller accepted.
 
 ## Other rules
 - A damaged frame isn't sent again. A module whose window it didn't bring home is absent for that tick.
@@ -30,8 +30,9 @@ These were decided without the owner.
 - If a probe fails 64 times (the `attempts` of `discover`), the section that loses the most probes on its way is called silent, unless that probe then gets through after all. So very heavy noise is reported as silence, and noise ahead of a silent section may be named in its place.
 - With fewer than about 32 attempts, noise can get a sound section called silent. At any number, so can an outage that ends while very heavy noise is being located.
 - Discovery fails on a silent section, unless `up_to` stops it short.
-- A discovery that fails may already have given out some windows. If the chain had changed, those modules are absent to the old bus until it recovers.
-- A module that isn't the one discovered at its position stays absent until the chain is discovered again. A report gives that change as its fault, in place of any fault farther down.
-- A report's errors are those since the last report, or since discovery, and may include some that the discovery's own frames met. Those of a module that's out of reach are reported when it answers again. A module that discovery didn't find reports all that it has counted since it was powered up.
+- A discovery that fails may already have given out some windows. If the chain had changed since the old bus discovered it, even by a spare that was accepted, those modules are absent to that bus until it recovers.
+- A module that isn't the one listed at its position stays absent until it's accepted, or the chain is discovered again. A report gives that change as its fault, in place of any fault farther down.
+- A spare that wasn't accepted is absent even if it took the window, as when its replies were lost. So is one that only another bus accepted.
+- A report's errors are those since the last report, or since discovery, and may include some that the discovery's own frames met. Those of a module that's out of reach are reported when it answers again. A module that discovery didn't find, such as a spare, reports all that it has counted since it was powered up, whether or not it's accepted.
 - If a module's 32-bit counter wraps between two reports, some of its errors may be missed.
 - A frame that's cut short by a break counts as damaged on that section.

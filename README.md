@@ -69,6 +69,9 @@ Very heavy noise is still reported as a `silent` section, but it's weighed in th
 - A restart may hide errors. If 3 were reported, and the module restarts and counts 3 more, the next report has none.
 - A module can't change position without losing power. If one did, its old errors would be put down to its new section.
 - A frame that's cut less than 4 bytes past the end of a window can lose that window too, since the next module takes its last bytes for the frame's checksum.
+- Recovery gives nothing up for noise that spoils none of its own frames, so noise near the tail can take several recoveries to find.
+- Very heavy noise is reported as a `silent` section. If most probes come back through it, however damaged, frames still go through it unless turning them is clearly better.
+- A window's own checksum makes a frame take about a sixth longer with 8 channels a module, and nearly half as long again with 1 or 2.
 - A layout's id has 32 bits. About one pair of chains in four billion shares one, and then a bus that's kept after the other chain is discovered gives wrong samples.
 
 ## What's proved
