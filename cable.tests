@@ -59,7 +59,7 @@ fn plain_reply(
     }
 
     reply.extend(sealed[16..])
-    reply.extend((u64(crc.crc32c(0, sealed)) << 1 | 0x2_0000_0001).le_bytes()[..5])
+    reply.extend((u64(crc.crc32c(u32(101 + index), sealed)) << 1 | 0x2_0000_0001).le_bytes()[..5])
   }
 
   reply.grow_to(request.size - 4, 0)

@@ -150,6 +150,20 @@ test "a module that has been replaced, or belongs to another layout, is absent" 
   expect bus.listen(edit cable, 2).absent() == [1, 2, 4]
 }
 
+test "a stranger that has been given a module's window isn't taken for that module" {
+  var cable = five_modules(), bus = Bus.discover(edit cable)
+  stranger = Identity { serial: 9, channels: 3 }
+  cable.replace(3, stranger)
+  offer = Header {
+    reach: 3,
+    layout: bus.layout.id,
+    command: :restore(stranger, bus.layout.start(3)),
+  }
+
+  expect bus.controller.ask(edit cable, offer)?.status.identity == stranger
+  expect bus.listen(edit cable, 1).absent() == [3]
+}
+
 test "a sound cable has no fault" {
   var cable = five_modules(), bus = Bus.discover(edit cable)
   report = bus.inspect(edit cable)

@@ -63,7 +63,8 @@ fn check_windows(bytes: [u8], layout: Layout, count: Size, tick: u64) -> List<Bo
 
   var sealed = List<Bool>()
   for position in 1..count + 1 {
-    label = Label { layout: layout.id, position: u32(position), tick }
+    serial = layout.modules[position - 1].serial
+    label = Label { serial, layout: layout.id, position: u32(position), tick }
     found = bytes.slice(body_start + layout.start(position), body_start + layout.end(position))
     sealed.push(found is some(whole) and window.is_sealed(whole, label))
   }
@@ -139,6 +140,7 @@ pub spec fn has_window_of(bytes: [u8], layout: Layout, position: Int, tick: u64)
   1 <= position <= layout.modules.size
     and 31 + layout.end(position) <= bytes.size
     and window.has_seal(bytes[31 + layout.start(position)..31 + layout.end(position)], Label {
+      serial: layout.modules[position - 1].serial,
       layout: layout.id,
       position: u32(position),
       tick,

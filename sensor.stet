@@ -57,10 +57,10 @@ pub type Module {
     @outbound.received() >= 17 and @is_asked_for(samples.tick)
   }
 
-  // They're sealed with the tick that they were latched for, and the module's own place.
+  // They're sealed with the tick that they were latched for, and the module's own serial and place.
   claim if @passage.samples is some(samples) and @assignment is some(own) {
     frame.number_in(@passage.seal, 0, 5)
-      == window.seal_of(own.label(samples.tick), samples.bytes[..3 * @identity.channels])
+      == window.seal_of(own.label(@identity, samples.tick), samples.bytes[..3 * @identity.channels])
   }
 
   // The header is noted as it arrived, and a window is on offer just if it gives this module one.
@@ -300,7 +300,13 @@ fn Passage.obey(edit self, header: Header, status: Status, latched: Latched?) {
       @drops_samples = header.command is :assign(_, _)
     }
     :collect(tick) => if status.has_window and latched is some(samples) and samples.tick == tick {
-      label = Label { layout: header.layout, position: u32(position), tick }
+      label = Label {
+        serial: status.identity.serial,
+        layout: header.layout,
+        position: u32(position),
+        tick,
+      }
+
       @seal = window.seal(label, samples.bytes[..window.samples_size(status.identity.channels)])
       @samples = samples
     }
@@ -391,8 +397,8 @@ internal spec fn Assignment.is_given_by(self, bytes: [u8]) -> Bool {
     and @offset == frame.number_in(bytes, 14, 3)
 }
 
-spec fn Assignment.label(self, tick: u64) -> Label {
-  Label { layout: @layout, position: @position, tick }
+spec fn Assignment.label(self, identity: Identity, tick: u64) -> Label {
+  Label { serial: identity.serial, layout: @layout, position: @position, tick }
 }
 
 internal spec fn Module.is_in_window(self, at: Int) -> Bool {

@@ -106,7 +106,7 @@ fn is_untouched(passed: Passed) -> Bool { passed.bytes[31..61].all(byte => byte 
 test "a module writes its samples in the window that it was given" (burst: Burst) {
   var module = assigned(), expected = collect(5, hops: 3)
   expected[41..47].copy_from([3, 2, 1, 0xff, 0xff, 0xff])
-  seal = window.seal(Label { layout: 9, position: 3, tick: 5 }, expected[41..47])
+  seal = window.seal(Label { serial: 77, layout: 9, position: 3, tick: 5 }, expected[41..47])
   expected[47..52].copy_from(seal)
   module.latch(5, [0x01_0203, -1])
   passed = module.stream(collect(5), burst)
@@ -164,7 +164,7 @@ test "a tick that comes while a window is being written doesn't tear it" {
   _ = module.pass(bytes[split..], edit output[size..])
   _ = module.end(edit output[61..])
   expect output[41..47].all(byte => byte == 0x11)
-  expect window.is_sealed(output[41..52], Label { layout: 9, position: 3, tick: 5 })
+  expect window.is_sealed(output[41..52], Label { serial: 77, layout: 9, position: 3, tick: 5 })
   expect module.stream(collect(6)).bytes[41..47].all(byte => byte == 0x22)
 }
 

@@ -3,7 +3,8 @@
 // The seal lets a window be believed whatever has happened to the rest of its frame. It's a
 // five-byte number that holds a CRC-32C between two bits that are set. The vessel sends every
 // window out as zeros, so those bits keep one that nobody wrote from passing, even with a byte
-// damaged.
+// damaged. The checksum starts from the module's serial number, and covers the rest of its label
+// and then its samples.
 
 must only panic explicitly
 
@@ -19,8 +20,9 @@ pub const max_samples_size = sample_size * frame.max_channels
 pub type Sample = i32 where -0x80_0000 <= it <= 0x7f_ffff
 
 // Whose samples a window has, and from when. A seal covers this too, though it isn't sent, since
-// the header of a damaged frame can't be trusted to say what a module was asked for.
-pub data Label { layout: u32, position: u32, tick: u64 }
+// the header of a damaged frame can't be trusted to say what a module was asked for. A spare
+// has the layout and position of the module that it replaces, so only its serial tells them apart.
+pub data Label { serial: u32, layout: u32, position: u32, tick: u64 }
 
 pub fn samples_size(channels: Channels) -> Size { sample_size * channels }
 
@@ -44,7 +46,7 @@ pub fn encode(samples: [Sample]) -> [u8; max_samples_size] {
 pub fn seal(label: Label, samples: [u8]) -> [u8; seal_size] {
   claim frame.number_in(result, 0, 5) == seal_of(label, samples)
 
-  checksum = crc.crc32c(crc.crc32c(0, label.encode()), samples)
+  checksum = crc.crc32c(crc.crc32c(label.serial, label.encode()), samples)
   var bytes = [u8(0); seal_size]
   bytes.copy_from((1 + 2 * u64(checksum) + (1 << 33)).le_bytes()[..seal_size])
   bytes
@@ -78,7 +80,7 @@ fn Label.encode(self) -> [u8; 16] {
 }
 
 pub spec fn seal_of(label: Label, samples: [u8]) -> Int {
-  1 + 2 * crc.crc32c_of(crc.crc32c_of(0, label.encode()), samples) + (1 << 33)
+  1 + 2 * crc.crc32c_of(crc.crc32c_of(label.serial, label.encode()), samples) + (1 << 33)
 }
 
 pub spec fn has_seal(bytes: [u8], label: Label) -> Bool {
@@ -101,7 +103,7 @@ pub proof fn damage_shows(bytes: [u8], label: Label, at: Int, byte: u8) {
 
   end = bytes.size - 5
   if at < end {
-    crc.crc32c_shows_change(crc.crc32c_of(0, label.encode()), bytes[..end], at, byte)
+    crc.crc32c_shows_change(crc.crc32c_of(label.serial, label.encode()), bytes[..end], at, byte)
   }
 }
 
