@@ -67,6 +67,26 @@ DiscoveryFailed is Shown {
   }
 }
 
+pub type NotAccepted =
+  // No answer comes from this position. An inspection says where the fault is.
+  | unreachable(Int)
+  // This module answered, but its window is for this other number of channels.
+  | wrong_channels(Station, Channels)
+  // The module at this position answered, and then wasn't heard to take its window.
+  | not_assigned(Int)
+
+NotAccepted is Shown {
+  fn text(self) -> Text {
+    match self {
+      :unreachable(position) => "module {position} can't be reached"
+      :wrong_channels(found, channels) => "module {found.position} (serial {found.identity.serial})"
+        + " has {found.identity.channels.with_noun("channel", "channels")}"
+        + ", but its window is for {channels}"
+      :not_assigned(position) => "module {position} didn't take its window"
+    }
+  }
+}
+
 pub type Bus {
   controller: Controller,
   layout: Frozen<Layout>,
@@ -115,7 +135,8 @@ pub fn Bus.discover(edit link: any Link, up_to: Position? = none, attempts: Atte
   bus
 }
 
-// The modules that were discovered, nearest first. The one at position n has index n - 1.
+// The modules that were discovered or accepted, nearest first. The one at position n has index
+// n - 1.
 pub fn Bus.modules(self) -> [Identity] { @layout.modules }
 
 // The size in bytes of a frame that collects samples.
@@ -178,6 +199,27 @@ pub fn Bus.recover(edit self, edit link: any Link) -> Report {
   found
 }
 
+// Lists the module that's now at this position, such as a spare, and gives it that position's
+// window. If that fails, the list is as it was. It uses up no latched samples, and leaves the
+// turning point and any unreported errors alone.
+pub fn Bus.accept(edit self, edit link: any Link, position: Position) fails NotAccepted {
+  require position <= @modules().size
+
+  probe = @controller.next_probe(@layout.id, position)
+  answer = @controller.ask(edit link, probe) else fail :unreachable(position)
+  if answer.reached != position { fail :unreachable(position) }
+
+  listed = @layout.modules[position - 1]
+  found = answer.status.identity
+  if found == listed and answer.status.has_window { return }
+  if found.channels != listed.channels {
+    fail :wrong_channels(Station { position, identity: found }, listed.channels)
+  }
+
+  if not @offer(edit link, position, found, restores: true) { fail :not_assigned(position) }
+  @layout.edit_value(layout => layout.replace(position, found))
+}
+
 // Has this module turn samples around until the next `recover`. That gives up the modules behind
 // it.
 pub fn Bus.turn_at(edit self, position: Position) {
@@ -220,8 +262,7 @@ fn Bus.report_on(edit self, walk: Walk) -> Report {
   Report.of(@layout.modules, walk, @tally.update(walk.statuses, @controller.return_errors))
 }
 
-// Returns whether the module took its window. A reply can only be intact if the frame was intact as
-// it passed the module, so there's no separate acknowledgment.
+// Returns whether the module that's listed at a position took its window.
 fn Bus.assign(edit self, edit link: any Link, position: Position, restores: Bool = false) -> Bool {
   require position <= @layout.modules.size
   claim every sent in @controller.assignments {
@@ -234,7 +275,20 @@ fn Bus.assign(edit self, edit link: any Link, position: Position, restores: Bool
       and result == (chain.get(position - 1) == @layout.modules[position - 1])
   }
 
-  identity = @layout.modules[position - 1]
+  @offer(edit link, position, @layout.modules[position - 1], restores)
+}
+
+// Returns whether this module took the window at a position. A reply can only be intact if the
+// frame was intact as it passed the module, so there's no separate acknowledgment.
+fn Bus.offer(
+  edit self,
+  edit link: any Link,
+  position: Position,
+  identity: Identity,
+  restores: Bool,
+) -> Bool {
+  require position <= @layout.modules.size
+
   offset = @layout.start(position)
   command: Command = if restores { :restore(identity, offset) } else { :assign(identity, offset) }
   header = Header { reach: u16(position), layout: @layout.id, command }

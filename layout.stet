@@ -4,7 +4,8 @@ import ./frame { Header, Identity, Offset, Position }
 import ./window
 
 pub type Layout {
-  // A hash of the modules. It doesn't depend on anything that a restarted controller would forget.
+  // A hash of the modules that were discovered. It doesn't depend on anything that a restarted
+  // controller would forget.
   pub readonly id: u32,
   pub readonly modules: List<Identity>,
   // Where each window starts in a frame's body, and then where the last one ends.
@@ -31,6 +32,14 @@ pub fn Layout.new(take modules: List<Identity>) -> Layout {
   }
 
   Layout { id, modules, offsets }
+}
+
+// Lists another module of the same width at a position. The id stays, since the other modules hold
+// their windows under it, and some of them may be out of reach.
+pub fn Layout.replace(edit self, position: Position, identity: Identity) {
+  require position <= @modules.size, identity.channels == @modules[position - 1].channels
+
+  @modules[position - 1] = identity
 }
 
 pub fn Layout.body_size(self) -> Offset { @offsets[@modules.size] }

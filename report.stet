@@ -11,7 +11,7 @@ pub type Fault =
   | broken(Int)
   // This section has a carrier, but little or nothing comes back intact through it.
   | silent(Int)
-  // The module at this position isn't one that was discovered there, so discover the chain again.
+  // The module at this position isn't the one that's listed there. Accept it, or discover again.
   | changed(Int)
 
 pub data Report {
@@ -21,7 +21,7 @@ pub data Report {
   fault: Fault?,
   // The sections that have damaged frames since the last report, or since discovery, nearest first.
   errors: List<SectionErrors>,
-  // The positions of discovered modules that answer but have lost their windows, as by a restart.
+  // The positions of listed modules that answer but have lost their windows, as by a restart.
   without_window: List<Int>,
   // The section that a recovery has turned frames around ahead of, because of its noise.
   given_up_for_noise: Int? = none,

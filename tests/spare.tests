@@ -1,0 +1,163 @@
+// Taking in a spare, on a cable of five modules of 8 channels.
+import chainbus {
+  Bus, Cable, Channels, Condition, Identity, NotAccepted, Report, SectionErrors, Station,
+}
+import /helpers { FailingCable, identities, sound }
+
+const originals: List<Int> = [101, 102, 103, 104, 105]
+
+type Survey { cable: Cable, bus: Bus }
+
+fn Survey.new() -> Survey {
+  var cable = Cable.new(identities([8; 5]))
+  bus = Bus.discover(edit cable)
+  Survey { cable, bus }
+}
+
+fn Survey.plug(edit self, position: Int, serial: u32, channels: Channels = 8) {
+  @cable.replace(position, Identity { serial, channels })
+}
+
+fn Survey.accept(edit self, position: Int) { @bus.accept(edit @cable, position) }
+
+fn Survey.inspect(edit self) -> Report { @bus.inspect(edit @cable) }
+
+fn Survey.recover(edit self) -> Report { @bus.recover(edit @cable) }
+
+fn Survey.serials(self) -> List<Int> { @bus.modules().map(module => Int(module.serial)) }
+
+fn Survey.latch(edit self, tick: u64) {
+  @cable.latch(tick, (position, channel) => sound(tick, position, channel))
+}
+
+// Collects a tick, and returns the modules that are absent. All the others have to be exact.
+fn Survey.collect(edit self, tick: u64) -> List<Int> {
+  reading = @bus.collect(edit @cable, tick)
+  absent = reading.absent().map(position => Int(position))
+  expect @bus.frame_size() == 180
+  expect reading.samples() == List.filled_by(40, index => {
+    position = index / 8 + 1
+    if absent.has(position) { none } else { some(sound(tick, position, index % 8)) }
+  })
+
+  absent
+}
+
+fn Survey.absent_at(edit self, tick: u64) -> List<Int> {
+  @latch(tick)
+  @collect(tick)
+}
+
+test "a spare is absent until it's accepted, and is then treated as if it had been discovered" {
+  var survey = Survey.new()
+  survey.plug(3, 900)
+  expect survey.recover().fault == :changed(3) and survey.serials() == originals
+  expect survey.absent_at(1) == [3]
+  survey.accept(3)
+  expect survey.serials() == [101, 102, 900, 104, 105]
+  expect survey.absent_at(2) == [] and survey.inspect().fault is none
+
+  survey.plug(3, 900)
+  report = survey.inspect()
+  expect report.without_window == [3] and report.fault is none
+  _ = survey.recover()
+  expect survey.absent_at(3) == []
+
+  survey.plug(3, 103)
+  expect survey.inspect().fault == :changed(3) and survey.absent_at(4) == [3]
+  expect survey.recover().fault == :changed(3) and survey.absent_at(5) == [3]
+}
+
+test "what was latched before a spare was accepted is delivered, the spare's too" {
+  var survey = Survey.new()
+  survey.plug(3, 900)
+  survey.latch(7)
+  survey.accept(3)
+  expect survey.collect(7) == []
+}
+
+test "the modules behind a break keep their windows, and the break is still named" {
+  var survey = Survey.new()
+  survey.cable.set_condition(5, :broken)
+  survey.plug(2, 900)
+  survey.accept(2)
+  expect "{survey.inspect()}" == "the last reachable module is 4 (serial 104); section 5 is broken"
+  expect survey.absent_at(1) == [5]
+  survey.cable.set_condition(5, :sound)
+  expect survey.absent_at(2) == []
+}
+
+test "a spare that can't be reached isn't accepted until it can be" {
+  var survey = Survey.new()
+  section = each(1, 3, 4)
+  survey.cable.set_condition(section, each(Condition.broken, :silent, :noisy(20)))
+  survey.plug(4, 900)
+  survey.latch(1)
+  expect survey.accept(4) fails :unreachable(4)
+  expect survey.serials() == originals
+  survey.cable.set_condition(section, :sound)
+  expect survey.inspect().fault == :changed(4)
+  survey.accept(4)
+  expect survey.serials() == [101, 102, 103, 900, 105] and survey.collect(1) == []
+}
+
+test "errors from before a spare was accepted are in the next report" {
+  var survey = Survey.new()
+  survey.cable.set_condition(2, :glitch(:returning, 200))
+  _ = survey.absent_at(1)
+  survey.plug(4, 900)
+  survey.accept(4)
+  expect survey.inspect().errors == [SectionErrors { section: 2, outbound: 0, returning: 1 }]
+}
+
+test "accepting one spare doesn't accept another" {
+  var survey = Survey.new()
+  survey.plug(2, 900)
+  survey.plug(4, 901)
+  survey.accept(2)
+  expect survey.inspect().fault == :changed(4) and survey.absent_at(1) == [4]
+}
+
+test "a spare behind the turning point is accepted, and the turning point stays" {
+  var survey = Survey.new()
+  survey.bus.turn_at(2)
+  survey.plug(4, 900)
+  survey.accept(4)
+  expect survey.bus.reach == 2 and survey.absent_at(1) == [3, 4, 5]
+  _ = survey.recover()
+  expect survey.absent_at(2) == []
+}
+
+test "accepting the listed module only gives it its window back, if it has lost it" {
+  var survey = Survey.new()
+  has_restarted = each(false, true)
+  if has_restarted { survey.plug(3, 103) }
+  survey.latch(1)
+
+  // This link counts frames down from -1, so its section never fails.
+  var link = FailingCable { cable: survey.cable, frames_left: -1, section: 1, condition: :sound }
+  survey.bus.accept(edit link, 3)
+  survey.cable = link.cable
+  expect link.frames_left == -1 - if has_restarted { 2 } else { 1 }
+  expect survey.serials() == originals and survey.collect(1) == []
+}
+
+test "a spare with more or fewer channels is refused" {
+  var survey = Survey.new()
+  spare = Identity { serial: each(u32(900), 103), channels: each(1, 7, 9, 16) }
+  survey.cable.replace(3, spare)
+  survey.latch(1)
+  expect survey.accept(3) fails :wrong_channels(Station { position: 3, identity: spare }, 8)
+  expect survey.bus.modules() == identities([8; 5]) and survey.inspect().fault == :changed(3)
+  expect survey.collect(1) == [3]
+}
+
+test "a refusal says why" {
+  spare = Station { position: 3, identity: Identity { serial: 900, channels: 1 } }
+  refusals = [NotAccepted.unreachable(4), :wrong_channels(spare, 8), :not_assigned(2)]
+  expect refusals.map(refusal => "{refusal}") == [
+    "module 4 can't be reached",
+    "module 3 (serial 900) has 1 channel, but its window is for 8",
+    "module 2 didn't take its window",
+  ]
+}
