@@ -15,7 +15,7 @@ pub data Stage {
   // The share of probes that cross each wire unharmed.
   outbound: F64 = 1.0,
   returning: F64 = 1.0,
-  // This is none if the module wouldn't write a window.
+  // This is none if the module wouldn't write a window, or a reading wouldn't believe it.
   channels: Channels?,
 }
 

@@ -72,8 +72,11 @@ pub fn measure(
     failed_reads.push(failures)
   }
 
-  var stages = after.map(status => {
-    Stage { channels: if status.has_window { status.identity.channels } else { none } }
+  // A spare may hold a window that this bus didn't accept it for, and is then absent all the same.
+  var stages = List.filled_by(after.size, index => {
+    status = after[index]
+    is_delivered = status.has_window and status.identity == layout.modules[index]
+    Stage { channels: if is_delivered { status.identity.channels } else { none } }
   })
 
   for errors in tally.update(after, lead_in_errors) {

@@ -1,6 +1,6 @@
 // Taking in a spare, on a cable of five modules of 8 channels.
 import chainbus {
-  Bus, Cable, Channels, Condition, Identity, NotAccepted, Report, SectionErrors, Station,
+  Bus, Cable, Channels, Condition, Direction, Identity, NotAccepted, Report, SectionErrors, Station,
 }
 import /helpers { FailingCable, identities, sound }
 
@@ -160,4 +160,78 @@ test "a refusal says why" {
     "module 3 (serial 900) has 1 channel, but its window is for 8",
     "module 2 didn't take its window",
   ]
+}
+
+test "a spare whose replies are lost isn't listed, or taken for the module that is" {
+  var survey = Survey.new()
+  survey.plug(3, 900)
+  survey.latch(1)
+  survey.cable.set_condition(each(1, 2, 3), :breaking(each(70..140)))
+  expect survey.accept(3) fails :not_assigned(3)
+  for section in 1..=3 { survey.cable.set_condition(section, :sound) }
+  expect survey.serials() == originals and survey.collect(1) == [3]
+  expect survey.recover().fault == :changed(3) and survey.absent_at(2) == [3]
+  survey.accept(3)
+  expect survey.absent_at(3) == []
+}
+
+test "a bus that didn't accept a spare doesn't take it for the module that it replaced" {
+  var survey = Survey.new(), other = Bus.discover(edit survey.cable)
+  survey.plug(3, 900)
+  other.accept(edit survey.cable, 3)
+  expect survey.absent_at(1) == [3] and survey.inspect().fault == :changed(3)
+}
+
+test "a replaced module that's discovered again by another bus isn't taken for the spare" {
+  var survey = Survey.new()
+  survey.plug(3, 900)
+  survey.accept(3)
+  survey.plug(3, 103)
+  _ = Bus.discover(edit survey.cable)
+  expect survey.absent_at(1) == [3] and survey.inspect().fault == :changed(3)
+}
+
+test "a reading from before a spare was accepted keeps its samples" {
+  var survey = Survey.new()
+  survey.latch(1)
+  reading = survey.bus.collect(edit survey.cable, 1)
+  survey.plug(3, 900)
+  survey.accept(3)
+  expect reading.get(3, 0) == sound(1, 3, 0)
+}
+
+test "two modules that have been swapped are accepted one at a time" {
+  var survey = Survey.new()
+  survey.plug(2, 104)
+  survey.plug(4, 102)
+  survey.accept(2)
+  expect survey.serials() == [101, 104, 103, 104, 105] and survey.absent_at(1) == [4]
+  survey.accept(4)
+  expect survey.serials() == [101, 104, 103, 102, 105] and survey.absent_at(2) == []
+}
+
+test "no flipped bit stops a spare from being accepted, or uses up latched samples" {
+  direction = each(Direction.all)
+  for bit in 0..2 * 8 * 35 {
+    var survey = Survey.new()
+    survey.plug(3, 900)
+
+    // Discovery sent six probes, so one flipped bit can make the next ask for tick 7.
+    survey.latch(7)
+    survey.cable.set_condition(1, :glitch(direction, bit))
+    survey.accept(3)
+    expect survey.collect(7) == []
+  }
+}
+
+test "recovery doesn't go through noise for spares that it wasn't told to accept" {
+  var cable = Cable.new(identities([8; 20])), bus = Bus.discover(edit cable), other = copy bus
+  for position in 6..=20 {
+    cable.replace(position, Identity { serial: u32(900 + position), channels: 8 })
+    other.accept(edit cable, position)
+  }
+
+  cable.set_condition(5, :noisy(600))
+  expect other.recover(edit cable).given_up_for_noise is none
+  expect bus.recover(edit cable).given_up_for_noise == 5
 }
