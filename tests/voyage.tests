@@ -1,6 +1,8 @@
 // Runs a cable through generated mishaps, beside a model that knows nothing of frames. It uses only
 // what the package's users can.
-import chainbus { Bus, Cable, Condition, Direction, Fault, Identity, Report, Sample }
+import chainbus {
+  Bus, Cable, Condition, Direction, Fault, Identity, NotAccepted, Report, Sample, Station,
+}
 import ./ledger { Ledger }
 
 const size = 4
@@ -18,7 +20,7 @@ type Step =
   | act(Action)
 
 // What the vessel does that sends frames.
-type Action = collect | stall(Place) | inspect | recover | discover(Place)
+type Action = collect | stall(Place) | inspect | recover | accept(Place) | discover(Place)
 
 // What happens to a sound section during one action. Where a glitch or a break comes is taken
 // modulo the length of the action's frames.
@@ -30,6 +32,8 @@ type Model {
   sections: [State; size] = [State.sound; size],
   plugged: List<Identity>,
   discovered: List<Identity>,
+  // Those modules, with any that have been accepted in their places.
+  listed: List<Identity>,
   // The chain in which each module was given its window, or an empty list if it has none.
   windows: List<List<Identity>>,
   reach: Int = size,
@@ -41,10 +45,12 @@ fn Model.reachable(self) -> Int { @sections.find_where(state => state is not :so
 fn Model.ends_in_silence(self) -> Bool { @sections.get(@reachable()) == :silent }
 
 fn Model.is_in_place(self, position: Place) -> Bool {
-  @discovered.get(position - 1) == @plugged[position - 1]
+  @listed.get(position - 1) == @plugged[position - 1]
 }
 
-fn Model.has_window(self, position: Place) -> Bool { @windows[position - 1] == @discovered }
+fn Model.has_window(self, position: Place) -> Bool {
+  @is_in_place(position) and @windows[position - 1] == @discovered
+}
 
 // The module that turns samples around, or 0 if they don't come back.
 fn Model.turner(self) -> Int {
@@ -66,6 +72,14 @@ fn Model.without_window(self) -> List<Int> {
   List
     .filled_by(@reachable(), index => Int(index + 1))
     .filter(position => @is_in_place(position) and not @has_window(position))
+}
+
+fn Model.refusal(self, position: Place) -> NotAccepted? {
+  if position > @reachable() { return :unreachable(position) }
+  identity = @plugged[position - 1]
+  channels = @discovered[position - 1].channels
+  if identity.channels == channels { return none }
+  :wrong_channels(Station { position, identity }, channels)
 }
 
 fn identity(position: Place) -> Identity {
@@ -118,7 +132,13 @@ fn Voyage.new(is_bytewise: Bool, attempts: Int, seed: u64 = 0) -> Voyage {
   plugged = List.filled_by(size, index => identity(index + 1))
   var cable = Cable.new(plugged, if is_bytewise { 1 } else { 1000 }, seed)
   bus = Bus.discover(edit cable, attempts: attempts)
-  model = Model { plugged, discovered: plugged, windows: List.filled(size, plugged) }
+  model = Model {
+    plugged,
+    discovered: plugged,
+    listed: plugged,
+    windows: List.filled(size, plugged),
+  }
+
   Voyage { cable, bus, attempts, model }
 }
 
@@ -147,6 +167,7 @@ fn Voyage.act(edit self, action: Action, risk: Risk) {
     :stall(position) => @collect(position, risk)
     :inspect => @inspect()
     :recover => @recover()
+    :accept(position) => @accept(min(position, @model.listed.size))
     :discover(up_to) => @discover(up_to)
   }
 }
@@ -160,11 +181,15 @@ fn Voyage.weather(edit self, action: Action, section: Place, mishap: Mishap) {
   farthest = match action {
     :collect | :stall(_) => @model.reach
     :inspect | :recover => size
+    :accept(position) => min(position, @model.listed.size)
     :discover(up_to) => up_to
   }
 
   goes_out = section <= min(farthest, @model.reachable())
-  comes_back = goes_out and (not is_collecting or @model.turner() > 0)
+
+  // Only a walk tries nearer modules if its frames go into a silent section.
+  is_swallowed = @model.ends_in_silence() and farthest > @model.reachable()
+  comes_back = goes_out and not (is_swallowed and (is_collecting or action is :accept(_)))
   match mishap {
     :glitch(direction, bit) => {
       flipped = bit % (8 * frame_size)
@@ -267,6 +292,19 @@ fn Voyage.recover(edit self) {
   expect @bus.reach == model.reach
 }
 
+fn Voyage.accept(edit self, position: Place) {
+  refusal = @model.refusal(position)
+  @bus.accept(edit @cable, position) catch failure {
+    expect failure == refusal and @bus.modules() == @model.listed
+    return
+  }
+
+  edit model = @model
+  model.listed[position - 1] = model.plugged[position - 1]
+  model.windows[position - 1] = model.discovered
+  expect refusal is none and @bus.modules() == model.listed and @bus.reach == model.reach
+}
+
 // The vessel keeps its old bus if a discovery fails.
 fn Voyage.discover(edit self, up_to: Place) {
   found = min(up_to, @model.reachable())
@@ -282,6 +320,7 @@ fn Voyage.discover(edit self, up_to: Place) {
   @ledger.discover(found)
   edit model = @model
   model.discovered = copy model.plugged[..found]
+  model.listed = model.discovered
   model.reach = found
   for index in 0..found { model.windows[index] = model.discovered }
 }
@@ -317,8 +356,17 @@ test "it does so through glitches, noise and breaks in mid-frame" (
 
 test "every mishap meets every action, after every other kind of trouble" {
   var voyage = Voyage.new(each(false, true), attempts: 64)
-  voyage.run(each(Step.set(3, :broken), :set(3, :silent), :restart(2), :swap(2, 3), :turn_at(2)))
-  action = each(Action.collect, :inspect, :recover, :discover(2), :discover(size))
+  voyage.run(
+    each(
+      Step.set(3, :broken),
+      :set(3, :silent),
+      :restart(2),
+      :swap(2, 3),
+      :replace(3, true),
+      :turn_at(2),
+    )
+  )
+  action = each(Action.collect, :inspect, :recover, :accept(3), :discover(2), :discover(size))
   mishap = each(Mishap.glitch(:outbound, 17), :glitch(:returning, 270), :noise, :snap(3), :snap(50))
   voyage.weather(action, each(Place(1), 2, 4), mishap)
   voyage.act(:collect, :safe)
