@@ -72,6 +72,13 @@ test "the longest chain is discovered, and a longer one is refused" {
   expect Bus.discover(edit too_long) fails :too_many_modules
 }
 
+test "the last module of the longest chain is accepted" {
+  var link = LongChain { size: 65_534 }, bus = Bus.discover(edit link)
+  bus.layout.edit_value(layout => layout.replace(65_534, Identity { serial: 0, channels: 16 }))
+  bus.accept(edit link, 65_534)
+  expect bus.modules()[65_533].serial == 65_534
+}
+
 // Latches and collects a tick, and checks every sample that's said to be present.
 fn Bus.listen(edit self, edit cable: Cable, tick: u64, stalled: Int = 0) -> Reading {
   cable.latch(tick, (position, channel) => {

@@ -1,5 +1,5 @@
 // Runs a cable of the size that a survey tows, with the widest windows, and breaks every section of
-// it in turn.
+// it in turn. Then it replaces every module with a spare.
 import chainbus { Bus, Cable, Identity, Sample }
 
 const module_count = 480
@@ -18,6 +18,21 @@ fn check_samples(edit bus: Bus, edit cable: Cable, tick: Int, reachable: Int) {
   if bus.collect(edit cable, u64(tick)).samples() != expected {
     panic("wrong samples at tick {tick}")
   }
+}
+
+// Each spare is accepted while the section behind it is broken.
+fn take_in_spares(edit bus: Bus, edit cable: Cable) {
+  spares = List.filled_by(module_count, index => Identity { serial: u32(index), channels: 16 })
+  for position in 1..=module_count {
+    if position < module_count { cable.set_condition(position + 1, :broken) }
+    cable.replace(position, spares[position - 1])
+    bus.accept(edit cable, position)
+    if position < module_count { cable.set_condition(position + 1, :sound) }
+    check_samples(edit bus, edit cable, 2 * module_count + 1 + position, module_count)
+  }
+
+  report = bus.inspect(edit cable)
+  if bus.modules() != spares or report.fault is not none { panic("after the spares, {report}") }
 }
 
 fn main() {
@@ -40,4 +55,6 @@ fn main() {
   }
 
   Console.print("each of {module_count} breaks was named exactly")
+  take_in_spares(edit bus, edit cable)
+  Console.print("each of {module_count} spares was accepted")
 }
