@@ -94,15 +94,27 @@ pub type Bus {
   // The position of the module that's told to turn samples around, if a break doesn't do it sooner.
   pub readonly reach: Position,
 } where reach <= layout.modules.size
-  // A bus keeps its layout, and has never offered a module any window but its own.
-  claim every method { identical(@layout, old @layout) }
+  // A bus keeps its windows, and has never offered a module any but the one for its position.
+  claim every method { @layout.has_windows_of(old @layout) }
   claim every header in @controller.assignments { @layout.agrees_with(header) }
+
+  // Only `accept` changes the list of modules, or offers a window to one that isn't on it.
+  claim every method except [accept] { identical(@layout, old @layout) }
+  claim every method except [accept, offer] {
+    every sent in @controller.assignments {
+      @layout.lists_module_of(sent) or (old @controller.assignments).has(sent)
+    }
+  }
 
 // Numbers the modules by position, and gives each a window. To use the part of a cable that's ahead
 // of a silent section, pass the last good position as `up_to`. Here and later, each short frame is
 // sent up to `attempts` times.
 pub fn Bus.discover(edit link: any Link, up_to: Position? = none, attempts: Attempts = 64) -> Bus
     fails DiscoveryFailed {
+  claim if succeeds {
+    every sent in result.controller.assignments { result.layout.lists_module_of(sent) }
+  }
+
   // On a clean chain it finds every module in order, and only fails if there are none or too many.
   claim if (old link).clean_chain() is some(chain) {
     count = min(chain.size, up_to else 65_535)
@@ -204,6 +216,34 @@ pub fn Bus.recover(edit self, edit link: any Link) -> Report {
 // turning point and any unreported errors alone.
 pub fn Bus.accept(edit self, edit link: any Link, position: Position) fails NotAccepted {
   require position <= @modules().size
+  spec before = (old self).modules()
+  claim @reach == old @reach and identical(@tally, old @tally)
+  claim if fails { @modules() == before }
+  claim @modules().size == before.size
+    and every i, identity in @modules() { i == position - 1 or identity == before[i] }
+
+  // On a clean chain it lists the module that's there, unless that's out of reach or doesn't fit.
+  claim if (old link).clean_chain() is some(chain) {
+    channels = before[position - 1].channels
+    link.clean_chain() == chain and match chain.get(position - 1) {
+      some(identity) => if identity.channels == channels {
+        succeeds and @modules()[position - 1] == identity
+      } else {
+        fails :wrong_channels(found, expected)
+          and found.position == position
+          and found.identity == identity
+          and expected == channels
+      }
+      none => fails :unreachable(at) and at == position
+    }
+  }
+
+  // It never assigns a window afresh, which would drop a module's samples, or offers any but this
+  // one.
+  claim every sent in @controller.assignments {
+    (sent.command is :restore(_, _) and sent.reach == position)
+      or (old @controller.assignments).has(sent)
+  }
 
   probe = @controller.next_probe(@layout.id, position)
   answer = @controller.ask(edit link, probe) else fail :unreachable(position)
@@ -288,6 +328,7 @@ fn Bus.offer(
   restores: Bool,
 ) -> Bool {
   require position <= @layout.modules.size
+  proved require identity.channels == @layout.modules[position - 1].channels
 
   offset = @layout.start(position)
   command: Command = if restores { :restore(identity, offset) } else { :assign(identity, offset) }

@@ -38,6 +38,8 @@ pub fn Layout.new(take modules: List<Identity>) -> Layout {
 // their windows under it, and some of them may be out of reach.
 pub fn Layout.replace(edit self, position: Position, identity: Identity) {
   require position <= @modules.size, identity.channels == @modules[position - 1].channels
+  claim @modules == (old @modules).with_item_at(position - 1, identity)
+  claim @has_windows_of(old self)
 
   @modules[position - 1] = identity
 }
@@ -60,14 +62,28 @@ pub fn Layout.end(self, position: Position) -> Offset {
   @offsets[position]
 }
 
-// Whether a frame either assigns no window, or gives the module that was discovered at its reach
-// the window that this layout has for it.
+// Whether two layouts differ in nothing but their modules' serial numbers.
+pub spec fn Layout.has_windows_of(self, other: Layout) -> Bool {
+  @id == other.id
+    and @offsets == other.offsets
+    and @modules.size == other.modules.size
+    and every i, identity in @modules { identity.channels == other.modules[i].channels }
+}
+
+// Whether a frame either assigns no window, or offers the one that this layout has at its reach to
+// a module of just that width.
 pub spec fn Layout.agrees_with(self, header: Header) -> Bool {
   (:assign(identity, offset) | :restore(identity, offset)) = header.command else return true
   header.layout == @id
     and 1 <= header.reach <= @modules.size
-    and identity == @modules[header.reach - 1]
+    and identity.channels == @modules[header.reach - 1].channels
     and offset == @start(header.reach)
+}
+
+// Whether a frame either assigns no window, or offers it to the module that's listed at its reach.
+pub spec fn Layout.lists_module_of(self, header: Header) -> Bool {
+  (:assign(identity, _) | :restore(identity, _)) = header.command else return true
+  @modules.get(header.reach - 1) == identity
 }
 
 pub proof fn windows_are_apart(layout: Layout, near: Position, far: Position) {

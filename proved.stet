@@ -13,11 +13,11 @@ pub spec fn place_of(module: Module, layout: Layout) -> Int? {
   if own.layout == layout.id { own.position } else { none }
 }
 
-// Whether a module either has no window in a layout, or has the one that's meant for it.
+// Whether a module either has no window in a layout, or has the one for its position and width.
 pub spec fn fits(module: Module, layout: Layout) -> Bool {
   position = place_of(module, layout) else return true
   1 <= position <= layout.modules.size
-    and module.identity == layout.modules[position - 1]
+    and module.identity.channels == layout.modules[position - 1].channels
     and module.window()?.offset == layout.start(position)
 }
 
@@ -39,6 +39,19 @@ pub fn a_module_goes_on_fitting(edit module: Module, layout: Layout, sent: Heade
 
   var output = [u8(0); 4]
   _ = module.end(edit output)
+}
+
+// Accepting a spare moves no window, so every module fits as it did.
+pub fn a_spare_leaves_modules_fitting(
+  module: Module,
+  edit layout: Layout,
+  position: Position,
+  spare: Identity,
+) {
+  require position <= layout.modules.size, spare.channels == layout.modules[position - 1].channels
+  claim fits(module, layout) == fits(module, old layout)
+
+  layout.replace(position, spare)
 }
 
 // The bytes that it may write are those that a reading credits to its position.
@@ -78,6 +91,13 @@ pub fn recovery_sends_short_frames(edit bus: Bus, edit cable: Cable) {
   claim before Cable.exchange(_, request, _) { request.size == 35 }
 
   _ = bus.recover(edit cable)
+}
+
+// The same goes for accepting a module, whether or not that succeeds.
+pub fn accepting_sends_short_frames(edit bus: Bus, edit cable: Cable, position: Position) {
+  claim before Cable.exchange(_, request, _) { request.size == 35 }
+
+  bus.accept(edit cable, position)
 }
 
 // Such a frame leaves a module its samples, unless damage makes it an assignment and gets past the
@@ -121,4 +141,5 @@ pub fn any_link_will_do(edit link: any Link, tick: u64) {
   _ = bus.collect(edit link, tick)
   _ = bus.inspect(edit link)
   _ = bus.recover(edit link)
+  bus.accept(edit link, 1) catch _ {}
 }
