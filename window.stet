@@ -118,8 +118,6 @@ pub proof fn a_seal_names_its_module(bytes: [u8], label: Label, serial: u32) {
   require has_seal(bytes, label), serial != label.serial
   claim not has_seal(bytes, Label { ..label, serial })
 
-  spec other = Label { ..label, serial }
-  prove other.encode() == label.encode()
   starts_stay_apart(label.serial, serial, label.encode())
   starts_stay_apart(
     crc.crc32c_of(label.serial, label.encode()),
