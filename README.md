@@ -41,6 +41,7 @@ Modules are numbered from 1, starting at the vessel, and their channels from 0. 
 | `bus.collect(edit link, tick)` | Sends one frame, and returns a `Reading`. That has `get(position, channel)`, `samples()`, `absent()`, `reached`, and `loss` if anything went wrong. A `damaged` frame gives each module whose window came home sound, and its `reached` is 0. |
 | `bus.inspect(edit link)` | Returns a `Report`, with the `last_reachable` module, the nearest `fault`, and each section's new `errors`. |
 | `bus.recover(edit link)` | Inspects, gives restarted modules their windows back, and turns frames around ahead of a section that has a carrier but swallows them, or of a noisy one if that pays. Its report names that one as `given_up_for_noise`. It uses up no latched samples. |
+| `bus.accept(edit link, position)` | Lists the module that's now at this position, and gives it that position's window. It fails with a `NotAccepted` if it can't. |
 | `bus.turn_at(position)` | Gives up the modules behind this one, until the next `recover`. |
 
 An inspection takes a short round trip for each module, so do one when a reading changes, and not on every tick.
@@ -48,6 +49,49 @@ An inspection takes a short round trip for each module, so do one when a reading
 - **`Cable`** simulates a chain. `set_condition` makes a section break (even in the middle of a frame), go silent, glitch or turn noisy, and `replace` swaps or restarts a module. With `Cable.new(modules, burst: 1)`, each byte streams through the whole chain on its own.
 - **`Link`** is the trait that a driver for real hardware implements, with `has_carrier` and `exchange` (link.stet).
 - **`Module`** is one module's firmware, which Cable runs too. Give it samples with `latch`, and the state of the next section with `set_carrier`. Feed it outbound bytes with `pass` and `end`, and returning ones with `pass_back` and `end_back` (sensor.stet).
+
+## Taking in a spare
+A spare is absent, and is reported as a change, until you accept its position. Recovery never does that by itself.
+
+```stet
+import survey/chainbus { Bus, Cable, Identity }
+
+fn main() {
+  modules = List.filled_by(5, index => Identity { serial: u32(101 + index), channels: 8 })
+  var cable = Cable.new(modules), bus = Bus.discover(edit cable)
+
+  cable.replace(2, Identity { serial: 900, channels: 8 })
+  cable.set_condition(5, :broken)
+  Console.print("{bus.inspect(edit cable)}")
+
+  for position in [2, 5] {
+    bus.accept(edit cable, position) catch refusal {
+      Console.print("not accepted: {refusal}")
+      continue
+    }
+
+    Console.print("module {position} is now serial {bus.modules()[position - 1].serial}")
+  }
+
+  Console.print("{bus.inspect(edit cable)}")
+}
+```
+```text
+the last reachable module is 4 (serial 104); the chain has changed at module 2
+module 2 is now serial 900
+not accepted: module 5 can't be reached
+the last reachable module is 4 (serial 104); section 5 is broken
+```
+
+The spare is delivered from the next frame on, and is then treated as if it had been discovered there. The other windows, the frame's size, the turning point, unreported errors and every module's latched samples stay as they were. Accepting the module that's already listed only gives it its window back, if it has lost it. The position has to be one that was discovered.
+
+If it fails, the list of modules is as it was:
+
+| `NotAccepted` | Why | What to do |
+|-|-|-|
+| `unreachable(position)` | No answer comes from that position. | Inspect, to find the fault. |
+| `wrong_channels(found, channels)` | The module has more or fewer channels than the window is for. | Use a spare that matches, or discover the chain again. |
+| `not_assigned(position)` | The module answered, and then wasn't heard to take the window. | Try again. |
 
 ## When recovery gives up a noisy section
 If any of its frames comes back damaged, recovery sends 1,024 more probes, and reads from the modules' counters how many of them each wire damaged. From that it works out how many hydrophones' samples each turning point would deliver. It then takes the noisy sections from the tail toward the vessel, and **moves the turning point ahead of one if that should deliver over a tenth more than the best choice so far.** The lead-in is never given up, and nothing is remembered from an earlier recovery.
@@ -72,24 +116,31 @@ Very heavy noise is still reported as a `silent` section, but it's weighed in th
 - Recovery gives nothing up for noise that spoils none of its own frames, so noise near the tail can take several recoveries to find.
 - Very heavy noise is reported as a `silent` section. If most probes come back through it, however damaged, frames still go through it unless turning them is clearly better.
 - A window's own checksum makes a frame take about a sixth longer with 8 channels a module, and nearly half as long again with 1 or 2.
-- A layout's id has 32 bits. About one pair of chains in four billion shares one, and then a bus that's kept after the other chain is discovered gives wrong samples.
+- A layout's id has 32 bits. About one pair of chains in four billion shares one, and then a bus that's kept after the other chain is discovered may lose samples that recovery doesn't bring back.
 
 ## What's proved
-The proofs are about calls that return. "Intact" means that a frame passes the checksum test, and "sealed" that a window passes its own, which also covers the layout's id, the module's position and the tick.
+The proofs are about calls that return. "Intact" means that a frame passes the checksum test, and "sealed" that a window passes its own, which also covers the layout's id, the module's serial number and position, and the tick.
 
 **A module**
 - Whatever bytes it's sent, it passes them on in order, and changes only its own window, the count of hops, the status field and the final checksum. It drops a scrap of four bytes or fewer.
 - It never holds back more than four bytes in each direction, and never allocates as it latches or passes them.
-- It writes its window only with the samples that it latched, only once, and only in a frame that asks for their tick, in its window's layout and at its position. It does write them in such a frame, over whatever was there, and seals them with their own tick.
-- A frame that has no windows leaves it its samples, unless that's an intact assignment, as discovery sends. Recovery sends only frames with no windows, and no assignments.
+- It writes its window only with the samples that it latched, only once, and only in a frame that asks for their tick, in its window's layout and at its position. It does write them in such a frame, over whatever was there, and seals them with their own tick and its own serial number.
+- A frame that has no windows leaves it its samples, unless that's an intact assignment, as discovery sends. `recover` and `accept` send only frames with no windows, and no assignments.
 
 **Windows**
-- No two windows in a layout overlap, and a bus only ever offers a module the one that's laid out for it.
-- A module takes a window just when an intact frame offers one to its serial number, channels and position. So unless damage gets past the checksum, no two positions write the same byte, and each writes just where a reading looks for it. This supposes that two different chains don't get the same layout id.
+- No two windows in a layout overlap, and a bus only ever offers a module the one that's laid out for its position and its number of channels.
+- A module takes a window just when an intact frame offers one to its serial number, channels and position. So unless damage gets past the checksum, no two positions write the same byte, and each writes just where a reading looks for it. This supposes that two different chains don't get the same layout id when they're discovered.
+
+**Spares**
+- Only `accept` changes the list of modules, or offers a window to a module that isn't on it. It changes just the position that it's given, and none if it fails.
+- It moves no window, and leaves alone the turning point and the counts of errors that have been reported.
+- If a cable is sound as far as a break or its tail, it lists the module that's at the position. It fails just when that's behind the break or has another number of channels, and says which.
+- A window that one module sealed never passes for that of another serial number, in the same layout, position and tick. So a spare that wasn't accepted isn't taken for the listed module, even if it holds the window.
+- That an accepted spare is then delivered is only tested.
 
 **Readings**
 - The vessel sends each frame out with zeros in every window. A reading that has no `loss` is an intact frame that asked for this tick in this bus's layout.
-- `has` is true exactly when the module's whole window came back sealed for this tick, and the module isn't behind the turning point. In a damaged frame, that depends on no other bytes. A stray reply gives nothing.
+- `has` is true exactly when the module's whole window came back sealed for its listed serial number and this tick, and the module isn't behind the turning point. In a damaged frame, that depends on no other bytes. A stray reply gives nothing.
 - `absent()` lists all the other modules in order. `get` gives the number in a delivered window, and otherwise none. `samples()` lists what `get` gives for every hydrophone, in order.
 - These steps are proved one by one. That a latched sample comes out of the reading at the end of a whole trip is only tested.
 
@@ -102,20 +153,21 @@ The proofs are about calls that return. "Intact" means that a frame passes the c
 
 **A clean break**
 - If a cable is sound as far as a break or its tail, discovery finds the modules ahead of that in order, and `collect` gets its frame back from the last of them, unless the bus's reach is shorter.
-- `inspect` and `recover` then name that module exactly. Their fault is the first module that has changed since discovery, or else the broken section, or none if every discovered module answers. `recover` gives up nothing for noise.
+- `inspect` and `recover` then name that module exactly. Their fault is the first module that has changed since it was discovered or accepted, or else the broken section, or none if every discovered module answers. `recover` gives up nothing for noise.
 - This is proved from end to end for `Cable`, which runs the real firmware, at any length and burst, and whatever earlier frames went through. For another driver, it holds if the driver answers as link.stet describes.
 
 The claims that join the vessel's code to a module's are in proved.stet.
 
 ## What's only tested
-- The whole bus against a model, through generated voyages that mix breaks, silence, glitches, noise, breaks in mid-frame, stalls, restarts, swapped modules and new discoveries. They check every sample, fault and count of errors.
+- The whole bus against a model, through generated voyages that mix breaks, silence, glitches, noise, breaks in mid-frame, stalls, restarts, swapped modules, accepted spares and new discoveries. They check every sample, fault and count of errors.
 - Finding a silent or noisy section, or a break that comes during an inspection, and that recovery gets samples flowing again. The tests include a fault that comes and goes, and two faults at once. Under noise it's a matter of odds, which fewer `attempts` make worse.
+- Accepting a spare through a flipped bit or a break in mid-frame, and that other modules' unreported errors are still in the next report.
 - What a damaged frame gives, for every flipped bit and every cut of a five-module cable's reply, and the shares that noise leaves on 480 modules.
 - How recovery measures noise and chooses, and that it sends no extra frames if it meets no damage.
 - That the checksums catch wider damage, under random noise. Each is a CRC-32C, so about one badly damaged frame or window in four billion would pass.
 - That a window from another tick, layout or position isn't taken from a damaged frame. Its seal is sure to differ if just one of those does, and two ticks agree in their top 32 bits. Otherwise the odds are again one in four billion.
 - That different chains get different layout ids. An id is a CRC-32C too, so about one pair of chains in four billion shares one. That only matters if a bus is still used after a different chain has been discovered.
-- A break at every section of a 480-module cable, and streaming against a plain version that builds the reply at once.
+- A break at every section of a 480-module cable and a spare at every position, and streaming against a plain version that builds the reply at once.
 
 It hasn't been run on real hardware. A position or a buffer size that's out of range is a caller's mistake, and is checked at run time. So are some indexes and sums in the simulator, the bus and its readings.
 

@@ -76,7 +76,7 @@ internal fn Report.of(
     if chain.size <= 65_534 and walk.finds(chain, 65_535) { result.describes(chain, discovered) }
   }
 
-  // Only a module that's where it was discovered is ever listed to be given its window back.
+  // Only a module that's where it was discovered or accepted is ever to be given its window back.
   claim every position in result.without_window {
     1 <= position <= min(count, discovered.size)
       and walk.statuses[position - 1].identity == discovered[position - 1]
