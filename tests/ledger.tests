@@ -24,7 +24,7 @@ fn Wire.watcher(self) -> Int {
   if @direction is :outbound { @section } else { @section - 1 }
 }
 
-pub type Ledger { wires: List<Wire>, noisy_section: Int? = none }
+pub type Ledger { wires: List<Wire>, pub readonly noisy_section: Int? = none }
 
 pub fn Ledger.new(size: Int) -> Ledger {
   var wires = List<Wire>()

@@ -270,14 +270,14 @@ fn Voyage.check(edit self, report: Report) {
   last = @model.reachable()
   expect (report.last_reachable?.position else 0) == last
   expect report.last_reachable?.identity == @model.plugged.get(last - 1)
-  expect report.fault == @model.fault() and report.given_up_for_noise is none
+  expect report.fault == @model.fault()
   @ledger.settle(report.errors, last)
 }
 
 fn Voyage.inspect(edit self) {
   report = @bus.inspect(edit @cable)
   @check(report)
-  expect report.without_window == @model.without_window()
+  expect report.without_window == @model.without_window() and report.given_up_for_noise is none
 }
 
 fn Voyage.recover(edit self) {
@@ -289,6 +289,16 @@ fn Voyage.recover(edit self) {
   for position in model.without_window() { model.windows[position - 1] = model.discovered }
   stops_short = model.ends_in_silence() and model.reachable() > 0
   model.reach = min(if stops_short { model.reachable() } else { size }, model.discovered.size)
+
+  // This noise costs about a tenth of the samples, so turning ahead of it can only be clearly
+  // better if that gives up no module that would be delivered.
+  if report.given_up_for_noise is some(section) {
+    expect section == @ledger.noisy_section
+    expect any position in 1..section { model.has_window(position) }
+    expect every position in section..=model.reachable() { not model.has_window(position) }
+    model.reach = section - 1
+  }
+
   expect @bus.reach == model.reach
 }
 
@@ -351,6 +361,16 @@ test "it does so through glitches, noise and breaks in mid-frame" (
     }
   }
 
+  voyage.come_home()
+}
+
+test "light noise is given up if only changed modules are behind it" {
+  var voyage = Voyage.new(false, attempts: 64, 2)
+  voyage.run(:replace(1, false))
+  voyage.weather(:discover(3), 1, :noise)
+  voyage.run(:swap(2, 3))
+  voyage.weather(:recover, 3, :noise)
+  expect voyage.bus.reach == 2
   voyage.come_home()
 }
 
