@@ -119,13 +119,18 @@ Very heavy noise is still reported as a `silent` section, but it's weighed in th
 - A layout's id has 32 bits. About one pair of chains in four billion shares one, and then a bus that's kept after the other chain is discovered may lose samples that recovery doesn't bring back.
 
 ## What's proved
-The proofs are about calls that return. "Intact" means that a frame passes the checksum test, and "sealed" that a window passes its own, which also covers the layout's id, the module's serial number and position, and the tick.
+The proofs are about calls that return. They use these words:
+- A frame is *intact* if it passes its checksum. A damaged one is *flagged* once a module has marked it as counted.
+- A window is *sealed* if it passes its own checksum, which also covers the module's serial number and position, the tick and the layout's id. The *layout* is the set of windows that a discovery gave out.
+- A cable is *clean* if it has no noise or silence ahead of its first break, or none at all if it's whole. What's proved of a clean cable holds for `Cable`, which runs the real firmware, at any length and burst, and whatever earlier frames went through. For another driver, it holds if the driver answers as link.stet describes.
+
+The rules under "Readings" and "Damage" are proved one step at a time. That the steps join up is only tested: that a latched sample comes out of the reading, that `collect` saves every sound window of a damaged reply, and that a counted error gets into a report.
 
 **A module**
 - Whatever bytes it's sent, it passes them on in order, and changes only its own window, the count of hops, the status field and the final checksum. It drops a scrap of four bytes or fewer.
 - It never holds back more than four bytes in each direction, and never allocates as it latches or passes them.
 - It writes its window only with the samples that it latched, only once, and only in a frame that asks for their tick, in its window's layout and at its position. It does write them in such a frame, over whatever was there, and seals them with their own tick and its own serial number.
-- A frame that has no windows leaves it its samples, unless that's an intact assignment, as discovery sends. `recover` and `accept` send only frames with no windows, and no assignments.
+- It keeps its latched samples through any frame that has no windows, except the one by which discovery gives it a window. `recover` and `accept` send only frames that leave it its samples, unless damage gets past the checksum.
 
 **Windows**
 - No two windows in a layout overlap, and a bus only ever offers a module the one that's laid out for its position and its number of channels.
@@ -133,28 +138,28 @@ The proofs are about calls that return. "Intact" means that a frame passes the c
 
 **Spares**
 - Only `accept` changes the list of modules, or offers a window to a module that isn't on it. It changes just the position that it's given, and none if it fails.
-- It moves no window, and leaves alone the turning point and the counts of errors that have been reported.
-- If a cable is sound as far as a break or its tail, it lists the module that's at the position. It fails just when that's behind the break or has another number of channels, and says which.
+- It moves no window, and leaves alone the turning point and the record of which errors have been reported.
+- On a clean cable, it lists the module that's at the position. It fails just when that's behind a break or has another number of channels, and says which.
 - A window that one module sealed never passes for that of another serial number, in the same layout, position and tick. So a spare that wasn't accepted isn't taken for the listed module, even if it holds the window.
 - That an accepted spare is then delivered is only tested.
 
 **Readings**
 - The vessel sends each frame out with zeros in every window. A reading that has no `loss` is an intact frame that asked for this tick in this bus's layout.
-- `has` is true exactly when the module's whole window came back sealed for its listed serial number and this tick, and the module isn't behind the turning point. In a damaged frame, that depends on no other bytes. A stray reply gives nothing.
+- A reading `has` a module exactly when the reply that it's made from has that module's whole window, sealed for its listed serial number and this tick, and the module isn't behind the turning point. Damage elsewhere in the reply makes no difference. An intact reply to some other frame gives nothing.
 - `absent()` lists all the other modules in order. `get` gives the number in a delivered window, and otherwise none. `samples()` lists what `get` gives for every hydrophone, in order.
-- These steps are proved one by one. That a latched sample comes out of the reading at the end of a whole trip is only tested.
 
 **Damage**
-- In each direction, a frame leaves a module intact exactly when it arrived intact. Any other leaves flagged, unless it's a scrap.
+- In each direction, a frame leaves a module intact exactly when it arrived intact. Any other leaves flagged, unless it's four bytes or fewer.
 - A module, or the vessel, counts a frame once if it arrives damaged and not flagged, and otherwise doesn't count it. So the module behind a sound section never counts a frame again.
 - Given the counters that an inspection read, each one's growth is put down to the wire that it watches. Reading them all in time, through noise and restarts, is only tested.
 - A change to any one byte of an intact frame, or of a sealed window, is caught. A window that nobody wrote is never sealed, even with one byte changed.
-- A section that's given up for noise is never the lead-in, and frames are then turned just ahead of it.
+- A section that's given up for noise is never the lead-in, and frames are then turned just ahead of it. It isn't proved to be a noisy one, and with two noisy sections it may not be (REVIEWS.md).
 
 **A clean break**
-- If a cable is sound as far as a break or its tail, discovery finds the modules ahead of that in order, and `collect` gets its frame back from the last of them, unless the bus's reach is shorter.
-- `inspect` and `recover` then name that module exactly. Their fault is the first module that has changed since it was discovered or accepted, or else the broken section, or none if every discovered module answers. `recover` gives up nothing for noise.
-- This is proved from end to end for `Cable`, which runs the real firmware, at any length and burst, and whatever earlier frames went through. For another driver, it holds if the driver answers as link.stet describes.
+- On a clean cable, discovery finds the modules in order, as far as the break or the tail. `collect` gets its frame back from the last of them, unless the turning point is nearer.
+- `inspect` and `recover` name that last module exactly, and `recover` gives up nothing for noise.
+- Their fault is the first module that isn't the one listed at its position, which includes one past the end of the list. Failing that, it's the broken section, or none if every listed module answers.
+- None of this is proved if there's noise ahead of the break. Several noisy sections can get a sound one called silent (REVIEWS.md).
 
 The claims that join the vessel's code to a module's are in proved.stet.
 
