@@ -1,0 +1,8 @@
+// Runs the cases in test/several_faults.stet with many more seeds, which takes a few minutes.
+// Run it with `stet build slow/every_seed.stet -o tmp/every_seed && tmp/every_seed`.
+import /test/several_faults
+
+fn main() {
+  for seed in 0..100 { several_faults.heavy_noise_behind_light(seed) }
+  Console.print("every seed passed")
+}

@@ -1,0 +1,69 @@
+// Inspects and recovers a cable of 480 modules of 8 channels that has several faults at once. This
+// tries a few seeds of each case, and slow/every_seed.stet tries the rest.
+import chainbus { Bus, Cable, Condition, Identity, Report, Sample }
+
+const module_count = 480
+const ticks = 500
+
+type Survey { cable: Cable, bus: Bus, seed: Int, tick: u64 = 0 }
+
+fn Survey.new(seed: Int) -> Survey {
+  modules =
+    List.filled_by(module_count, index => Identity { serial: u32(101 + index), channels: 8 })
+  var cable = Cable.new(modules, seed: u64(seed))
+  bus = Bus.discover(edit cable)
+  Survey { cable, bus, seed }
+}
+
+fn Survey.set(edit self, sections: [Int], condition: Condition) {
+  for section in sections { @cable.set_condition(section, condition) }
+}
+
+fn Survey.recover(edit self) -> Report { @bus.recover(edit @cable) }
+
+// Returns the mean number of samples a tick.
+fn Survey.listen(edit self) -> F64 {
+  var delivered = 0
+  for _ in 0..ticks {
+    @tick += 1
+    @cable.latch(@tick, (position, channel) => Sample(position * 8 + channel))
+    delivered += @bus.collect(edit @cable, @tick).samples().count(sample => sample is not none)
+  }
+
+  F64(delivered) / F64(ticks)
+}
+
+fn Survey.check(self, holds: Bool, expected: Str) {
+  if holds { return }
+  Console.print("with seed {@seed}, expected {expected}; the reach is {@bus.reach}")
+  panic("a case failed")
+}
+
+// Returns every `step`th section, as far as `last`.
+fn spaced(step: Int, last: Int) -> List<Int> {
+  List.filled_by(last / step, index => (index + 1) * step)
+}
+
+pub fn heavy_noise_behind_light(seed: Int) {
+  var survey = Survey.new(seed)
+  survey.set([10], :noisy(100_000))
+  survey.set([470], :noisy(70))
+  _ = survey.recover()
+  survey.check(survey.bus.reach == 469, "frames to be turned at module 469")
+  if seed == 5 {
+    survey.check(survey.listen() > 3600.0, "over 3,600 samples a tick")
+  }
+}
+
+fn heavy_noise_amid_light(seed: Int) {
+  var survey = Survey.new(seed)
+  survey.set(spaced(1, module_count), :noisy(10_000_000))
+  survey.set([470], :noisy(70))
+  _ = survey.recover()
+  survey.check(survey.bus.reach == 469, "frames to be turned at module 469")
+}
+
+fn main() {
+  for seed in [5, 28] { heavy_noise_behind_light(seed) }
+  for seed in [1, 15, 37, 80, 86] { heavy_noise_amid_light(seed) }
+}
