@@ -100,7 +100,9 @@ pub fn estimate_rest(
 ) -> List<Stage>? {
   require heard < layout.modules.size
   claim controller.assignments == old controller.assignments
-  claim if result is some(stages) { heard + stages.size <= layout.modules.size }
+
+  // Frames are then sent as far as the tail, so no section on their way may go unweighed.
+  claim if result is some(stages) { heard + stages.size == layout.modules.size }
 
   tail = layout.modules.size
   errors_before = try return_errors(edit controller, edit link, layout, heard)

@@ -146,3 +146,30 @@ test "measuring noise uses up no latched samples, whatever their tick" {
   survey.cable.set_condition(1, :sound)
   expect survey.bus.collect(edit survey.cable, tick).absent().is_empty()
 }
+
+// Noise this heavy spoils every window of 8 channels, though it may spare a header or two. At a
+// spacing of 1, the way home would undo the damage.
+type Ruinous = Int where 2 <= it <= 115
+
+// Has a recovery meet ruinous noise on one section, and some light noise on another.
+fn check_ruinous_noise(section: Int, spacing: Ruinous, light: Int, seed: u64) {
+  var survey = Survey.new([8; 6], seed)
+  survey.cable.set_condition(light, :noisy(30_000))
+  survey.cable.set_condition(section, :noisy(spacing))
+  report = survey.bus.recover(edit survey.cable)
+  expect report.given_up_for_noise == section and survey.bus.reach == section - 1
+}
+
+test "frames are never sent into noise that no window gets through" (
+  section: u8,
+  spacing: Ruinous,
+  light: u8,
+  seed: u64,
+) {
+  check_ruinous_noise(2 + section % 5, spacing, 1 + light % 6, seed)
+}
+
+test "that holds at every level of such noise" {
+  section = each(3, 6)
+  for spacing in 2..=115 { check_ruinous_noise(section, spacing, 1, u64(spacing)) }
+}
