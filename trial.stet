@@ -114,10 +114,11 @@ pub fn estimate_rest(
     (try echoes(edit controller, edit link, layout, heard)).size
   }
 
-  // A break may turn frames around before the tail. Any one count of hops may have been damaged.
+  // A break may turn frames around before the tail. Any one count of hops may have been damaged,
+  // and through very heavy noise they all may, so it only says which modules would write.
   reached: Int = hops.sorted().get(hops.size / 2) else tail
-  var stages = layout.modules[heard..reached.clamp(heard, tail)].map(identity => Stage {
-    channels: identity.channels,
+  var stages = List.filled_by(tail - heard, index => Stage {
+    channels: if heard + index < reached { layout.modules[heard + index].channels } else { none },
   })
 
   // A loss that's within four standard deviations may be the work of the noise ahead.
