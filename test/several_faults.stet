@@ -19,6 +19,8 @@ fn Survey.set(edit self, sections: [Int], condition: Condition) {
   for section in sections { @cable.set_condition(section, condition) }
 }
 
+fn Survey.inspect(edit self) -> Report { @bus.inspect(edit @cable) }
+
 fn Survey.recover(edit self) -> Report { @bus.recover(edit @cable) }
 
 // Returns the mean number of samples a tick.
@@ -63,7 +65,45 @@ fn heavy_noise_amid_light(seed: Int) {
   survey.check(survey.bus.reach == 469, "frames to be turned at module 469")
 }
 
+// Checks that a report names none but these sections.
+fn Survey.check_names(self, report: Report, faulty: [Int]) {
+  is_right = match report.fault {
+    some(:silent(section)) => faulty.has(section)
+    some(_) => false
+    none => true
+  }
+
+  @check(is_right, "no fault on a sound section, but {report}")
+  if report.given_up_for_noise is some(section) {
+    @check(faulty.has(section), "no sound section to be given up, but {report}")
+  }
+}
+
+pub fn many_noisy_connectors(seed: Int) {
+  noisy = spaced(10, 200)
+  var survey = Survey.new(seed)
+  survey.set(noisy, :noisy(4000))
+  var inspected = copy survey, recovered = copy survey
+  inspected.check_names(inspected.inspect(), noisy)
+  recovered.check_names(recovered.recover(), noisy)
+  _ = Bus.discover(edit survey.cable) catch failure {
+    survey.check(failure is :silent(section) and noisy.has(section), "a noisy one, but {failure}")
+  }
+}
+
+pub fn silence_behind_noisy_connectors(seed: Int) {
+  noisy = spaced(5, 100)
+  var survey = Survey.new(seed)
+  survey.set(noisy, :noisy(5000))
+  survey.set([400], :silent)
+  report = survey.inspect()
+  survey.check(report.fault is not none, "a fault")
+  survey.check_names(report, noisy + [400])
+}
+
 fn main() {
   for seed in [5, 28] { heavy_noise_behind_light(seed) }
   for seed in [1, 15, 37, 80, 86] { heavy_noise_amid_light(seed) }
+  many_noisy_connectors(2)
+  for seed in 0..3 { silence_behind_noisy_connectors(seed) }
 }
