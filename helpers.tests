@@ -1,7 +1,8 @@
+import random
 import ./cable { Cable }
 import ./frame { Channels, Identity, Position }
 import ./link { Link }
-import ./section { Condition }
+import ./section { Condition, Direction }
 import ./window { Sample }
 
 // The channels of each module in a short cable.
@@ -36,6 +37,25 @@ pub FailingCable is Link {
     if @frames_left == 0 { @cable.set_condition(@section, @condition) }
     if @lasts == -@frames_left { @cable.set_condition(@section, :sound) }
     @frames_left -= 1
+    @cable.exchange(request, edit reply)
+  }
+}
+
+// A cable in which one wire of a section damages this many probes in a hundred.
+pub data NoisyWire {
+  cable: Cable,
+  section: Position,
+  direction: Direction,
+  percent: Int,
+  rng: random.Rng,
+}
+
+pub NoisyWire is Link {
+  fn has_carrier(self) -> Bool { @cable.has_carrier() }
+
+  fn exchange(edit self, request: [u8], edit reply: List<u8>) {
+    glitch = Condition.glitch(@direction, @rng.below(8 * 35))
+    @cable.set_condition(@section, if @rng.below(100) < @percent { glitch } else { :sound })
     @cable.exchange(request, edit reply)
   }
 }

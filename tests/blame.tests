@@ -1,7 +1,8 @@
 // A report sends a crew to one section of a cable that's miles long, so whatever has gone wrong, it
 // must never name a sound one.
-import chainbus { Bus, Cable, Condition, Fault, Report }
-import /helpers { FailingCable, identities }
+import chainbus { Bus, Cable, Condition, Direction, Fault, Report }
+import random
+import /helpers { FailingCable, NoisyWire, identities }
 
 const size = 5
 
@@ -98,4 +99,74 @@ test "noise doesn't put an outage that has passed on a sound section" {
   }
 
   expect bus.modules().size == long_size
+}
+
+const many_size = 48
+
+// Returns a cable on which every section has damaged a frame, though it's sound now.
+fn mended_cable(seed: u64) -> (Cable, Bus) {
+  var cable = Cable.new(identities([1; many_size]), seed: seed), bus = Bus.discover(edit cable)
+  for section in 1..=many_size {
+    for direction in Direction.all {
+      cable.set_condition(section, :glitch(direction, 200))
+      _ = bus.collect(edit cable, 0)
+    }
+  }
+
+  (cable, bus)
+}
+
+// Has every `step`th section of the first forty share the noise of one with this spacing.
+fn spread_noise(edit cable: Cable, step: Int, spacing: Int) -> List<Int> {
+  noisy = List.filled_by(40 / step, index => (index + 1) * step)
+  for section in noisy { cable.set_condition(section, :noisy(spacing * noisy.size)) }
+  noisy
+}
+
+// Spreads noise over several sections, with a fault near the tail too.
+fn check_many_faults(step: Int, spacing: Int, at_far: Condition, seed: u64) {
+  var (cable, bus) = mended_cable(seed)
+  var faulty = spread_noise(edit cable, step, spacing)
+  cable.set_condition(46, at_far)
+  if at_far is not :sound { faulty.push(46) }
+
+  report = bus.inspect(edit cable)
+  expect faulty.any(section => names(report, :silent(section)))
+    or (at_far is not :silent and report.fault is none)
+  _ = Bus.discover(edit cable) catch failure {
+    expect failure is :not_assigned(_) or faulty.any(section => failure == :silent(section))
+  }
+}
+
+test "however many sections are noisy, only a faulty one is called silent" (
+  step: u8,
+  level: u16,
+  far_level: u16?,
+  seed: u64,
+) {
+  at_far = far_level.map(far => noise(far)) else each(Condition.sound, :silent)
+  check_many_faults(2 + step % 4, 50 + level % 500, at_far, seed)
+}
+
+test "that holds at every level of shared noise" {
+  at_far = each(Condition.sound, :silent)
+  for spacing in 100..500 by 10 { check_many_faults(2, spacing, at_far, u64(spacing)) }
+}
+
+test "noise on one wire is put down to its own section, even if no counter can be read" {
+  (direction, percent) = (each(Direction.all), each(96, 98, 99, 100))
+  for seed in 0..20 {
+    var (cable, bus) = mended_cable(u64(seed))
+    cable.set_condition(2, :noisy(30_000))
+    var link = NoisyWire { cable, section: 10, direction, percent, rng: random.new(u64(seed)) }
+    report = bus.inspect(edit link)
+    expect names(report, :silent(10)) or (percent < 100 and report.fault is none)
+  }
+}
+
+test "a silence is still named behind several noisy sections that each lose fewer probes" {
+  var (cable, bus) = mended_cable(u64(each(0..10)))
+  _ = spread_noise(edit cable, 2, 900)
+  cable.set_condition(46, :silent)
+  expect names(bus.inspect(edit cable), :silent(46))
 }
