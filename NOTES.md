@@ -17,6 +17,7 @@ These were decided without the owner.
 8. Damage to one module's window never costs another module its samples.
 9. Accepting a spare, or failing to, uses up no module's latched samples.
 10. The bus only lists modules that it discovered or that the caller accepted.
+11. Under steady noise, with the default attempts, a sound section is never called silent.
 
 ## Other rules
 - A damaged frame isn't sent again. A module whose window it didn't bring home is absent for that tick.
@@ -27,7 +28,6 @@ These were decided without the owner.
 - The errors that recovery meets as it measures noise are in the next report.
 - Latching replaces a module's unsent samples, and discovery drops them. So discover first, and then latch.
 - A dead module looks the same as a break in the section ahead of it.
-- If a probe fails 64 times (the `attempts` of `discover`), the section that loses the most probes on its way is called silent, unless that probe then gets through after all. So very heavy noise is reported as silence, and noise ahead of a silent section may be named in its place.
 - With fewer than about 32 attempts, noise can get a sound section called silent. At any number, so can an outage that ends while very heavy noise is being located.
 - Discovery fails on a silent section, unless `up_to` stops it short.
 - A discovery that fails may already have given out some windows. If the chain had changed since the old bus discovered it, even by a spare that was accepted, those modules are absent to that bus until it recovers.

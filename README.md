@@ -93,6 +93,11 @@ If it fails, the list of modules is as it was:
 | `wrong_channels(found, channels)` | The module has more or fewer channels than the window is for. | Use a spare that matches, or discover the chain again. |
 | `not_assigned(position)` | The module answered, and then wasn't heard to take the window. | Try again. |
 
+## Which section is called silent
+If a probe fails 64 times (the `attempts` of `discover`), and doesn't then get through after all, **the section that loses the most probes on its way is called silent, of those that are shown to be at fault.** That's shown if a counter has just counted damage on the section, or if the module ahead of it answers 64 times while the one behind answers at most a sixteenth as often. Chance does that to a sound section less than once in 10^16.
+
+So the section that's named is faulty, but it may only be noisy, and it may not be the worst. Many lightly noisy sections can stop probes between them, and then any of them may be named, even in place of a real silence behind them. The report's `errors` list those that are ahead of it.
+
 ## When recovery gives up a noisy section
 If any of its frames comes back damaged, recovery sends 1,024 more probes, and reads from the modules' counters how many of them each wire damaged. From that it works out how many hydrophones' samples each turning point would deliver. It then takes the noisy sections from the tail toward the vessel, and **moves the turning point ahead of one if that should deliver over a tenth more than the best choice so far.** The lead-in is never given up, and nothing is remembered from an earlier recovery.
 
@@ -159,7 +164,7 @@ The rules under "Readings" and "Damage" are proved one step at a time. That the 
 - On a clean cable, discovery finds the modules in order, as far as the break or the tail. `collect` gets its frame back from the last of them, unless the turning point is nearer.
 - `inspect` and `recover` name that last module exactly, and `recover` gives up nothing for noise.
 - Their fault is the first module that isn't the one listed at its position, which includes one past the end of the list. Failing that, it's the broken section, or none if every listed module answers.
-- None of this is proved if there's noise ahead of the break. Several noisy sections can get a sound one called silent (REVIEWS.md).
+- None of this is proved if there's noise ahead of the break.
 
 The claims that join the vessel's code to a module's are in proved.stet.
 

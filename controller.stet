@@ -27,6 +27,10 @@ pub data Walk { statuses: List<Status>, ends_in_silence: Bool }
 // How many of a probe's attempts were answered, and the last of those answers.
 data Poll { answers: Int, latest: Answer? } where answers >= 0
 
+// How often the two ends of a section are polled to see if it's at fault. If that's too few to
+// tell, the noise ahead of it is losing seven probes in eight.
+const max_polls = 8
+
 pub type Controller {
   attempts: Attempts,
   sequence: u64 = 0,
@@ -264,7 +268,7 @@ fn Controller.back_off(
   }
 
   var statuses = take passed
-  (section, answers_ahead) = @worst_section(edit link, layout, statuses.size + 1)
+  (section, answers_ahead) = @worst_section(edit link, layout, statuses)
 
   // The fault may have passed during that search, or have turned out to be a clean break.
   again = @poll(edit link, layout, statuses.size + 1)
@@ -283,34 +287,80 @@ fn Controller.back_off(
   Walk { ends_in_silence: statuses.size == section - 1, statuses }
 }
 
-// Returns the section that loses the most probes on their way to a module that didn't answer, and
-// how many the module ahead of that section answers. No fixed share would do as the test, since
-// noise can leave every module behind it so close to that share that chance decides.
+// Returns the section that loses the most probes on their way to the module behind those `passed`,
+// and how many the module ahead of that section answers. Behind noise, chance alone makes a sound
+// section seem to lose some, so only one that's shown to be at fault counts.
 fn Controller.worst_section(
   edit self,
   edit link: any Link,
   layout: u32,
-  unheard: Size,
+  passed: [Status],
 ) -> (Size, Int) {
-  require 1 <= unheard <= frame.max_reach
-  claim 1 <= result.0 <= unheard and result.1 <= @attempts
+  require passed.size < frame.max_reach
+  claim 1 <= result.0 <= passed.size + 1 and result.1 <= @attempts
   claim if (old link).clean_chain() is not none { @has_seen_damage == old @has_seen_damage }
   claim if (old link).clean_chain() is some(chain) { link.clean_chain() == chain }
 
-  var worst = (unheard, 0), most_lost = 0, behind = 0
-  for section in reverse 1..unheard + 1 {
-    ahead = if section == 1 { @attempts } else { @poll(edit link, layout, section - 1).answers }
-    if ahead - behind > most_lost {
-      worst = (section, ahead)
-      most_lost = ahead - behind
+  unheard = passed.size + 1
+  var worst = (unheard, 0), most_lost = 0, behind = Poll { answers: 0, latest: none }
+  for section in reverse 2..unheard + 1 {
+    ahead = @poll(edit link, layout, section - 1)
+    lost = ahead.answers - behind.answers
+    if lost > most_lost and @is_at_fault(edit link, layout, passed, section, ahead, behind) {
+      worst = (section, ahead.answers)
+      most_lost = lost
     }
 
     // The nearer sections don't lose more than this between them.
-    if @attempts - ahead <= most_lost { break }
+    if @attempts - ahead.answers <= most_lost { return worst }
     behind = ahead
   }
 
-  worst
+  // Nothing but the lead-in can have lost the first module's probes.
+  (1, @attempts)
+}
+
+// Whether polls of the modules at the two ends of a section show that it isn't sound. Either one of
+// them has counted damage on it since the walk passed, or the one ahead answers `attempts` times
+// while the one behind answers at most a sixteenth as often. With 64 attempts, chance does that
+// less than once in 10^16.
+fn Controller.is_at_fault(
+  edit self,
+  edit link: any Link,
+  layout: u32,
+  passed: [Status],
+  section: Size,
+  take ahead: Poll,
+  take behind: Poll,
+) -> Bool {
+  require 2 <= section <= frame.max_reach
+  claim if (old link).clean_chain() is not none { @has_seen_damage == old @has_seen_damage }
+  claim if (old link).clean_chain() is some(chain) { link.clean_chain() == chain }
+
+  var answers_ahead = i128(0), answers_behind = i128(0)
+  for _ in 0..max_polls {
+    if ahead.has_counted(passed, section - 1, status => status.return_errors)
+        or behind.has_counted(passed, section, status => status.outbound_errors) {
+      return true
+    }
+
+    answers_ahead += ahead.answers
+    answers_behind += behind.answers
+    if answers_behind > answers_ahead / 16 { return false }
+    if answers_ahead >= @attempts { return true }
+    behind = @poll(edit link, layout, section)
+    ahead = @poll(edit link, layout, section - 1)
+  }
+
+  false
+}
+
+// Whether a poll heard the module at a position, with a counter higher than when the walk passed.
+fn Poll.has_counted(self, passed: [Status], position: Size, counter: fn(Status) -> u32) -> Bool {
+  @latest is some(answer)
+    and answer.reached == position
+    and passed.get(position - 1) is some(before)
+    and counter(answer.status) > counter(before)
 }
 
 // Makes the module that answered the last in the list.
