@@ -101,9 +101,22 @@ pub fn silence_behind_noisy_connectors(seed: Int) {
   survey.check_names(report, noisy + [400])
 }
 
+pub fn heavy_noise_behind_heavy(seed: Int) {
+  var survey = Survey.new(seed)
+  survey.set([4], :noisy(330))
+  survey.set([400], :noisy(20))
+  report = survey.recover()
+  survey.check_names(report, [4, 400])
+  if seed == 2 {
+    survey.check(report.given_up_for_noise == 400, "section 400 to be given up")
+    survey.check(survey.listen() > 800.0, "over 800 samples a tick")
+  }
+}
+
 fn main() {
   for seed in [5, 28] { heavy_noise_behind_light(seed) }
   for seed in [1, 15, 37, 80, 86] { heavy_noise_amid_light(seed) }
   many_noisy_connectors(2)
   for seed in 0..3 { silence_behind_noisy_connectors(seed) }
+  heavy_noise_behind_heavy(2)
 }

@@ -173,3 +173,11 @@ test "that holds at every level of such noise" {
   section = each(3, 6)
   for spacing in 2..=115 { check_ruinous_noise(section, spacing, 1, u64(spacing)) }
 }
+
+test "a sound section between two very noisy ones isn't named" {
+  var survey = Survey.new([8; 40], u64(each(0..30)))
+  survey.cable.set_condition(2, :noisy(300))
+  survey.cable.set_condition(30, :noisy(20))
+  report = survey.bus.recover(edit survey.cable)
+  expect report.fault is some(:silent(2 | 30)) and report.given_up_for_noise is none | some(2 | 30)
+}
