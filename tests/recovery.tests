@@ -181,3 +181,50 @@ test "a sound section between two very noisy ones isn't named" {
   report = survey.bus.recover(edit survey.cable)
   expect report.fault is some(:silent(2 | 30)) and report.given_up_for_noise is none | some(2 | 30)
 }
+
+type Place = Int where 1 <= it <= 16
+type Trouble = noise(u16) | silence | gap
+type Troubles = List<(Place, Trouble)> where it.size <= 4
+
+// Recovers from these faults, and returns the section that's given up, which has to be a noisy one.
+fn give_up_among(troubles: [(Place, Trouble)], seed: u64) -> Int? {
+  var survey = Survey.new([8; 16], seed), conditions = [Condition.sound; 16]
+  for (section, trouble) in troubles {
+    conditions[section - 1] = match trouble {
+      :noise(level) => :noisy(1 + level % 1000)
+      :silence => :silent
+      :gap => :broken
+    }
+
+    survey.cable.set_condition(section, conditions[section - 1])
+  }
+
+  report = survey.bus.recover(edit survey.cable)
+  if report.fault is some(:silent(section)) { expect conditions[section - 1] is not :sound }
+  section = try report.given_up_for_noise
+  expect conditions[section - 1] is :noisy(_)
+  section
+}
+
+test "whatever the faults are, only a noisy section is given up" (troubles: Troubles, seed: u64) {
+  _ = give_up_among(troubles, seed)
+}
+
+test "that holds at every level of noise that lets a few probes through" {
+  (near, far_level) = (each(Place(1), 3), each(u16(20), 400))
+  for level in 280..350 by 5 {
+    _ = give_up_among([(near, :noise(u16(level))), (14, :noise(far_level))], u64(level))
+  }
+}
+
+test "ruinous noise is found behind a noisy lead-in, whether or not its module can be heard" {
+  for level in 150..450 by 10 {
+    expect give_up_among([(1, :noise(u16(level))), (12, :noise(20))], u64(level)) == 12
+  }
+}
+
+test "noise that's spread too thinly to be located still counts against going through it" {
+  var survey = Survey.new([8; 60], u64(each(0..3)))
+  for section in 1..=60 { survey.cable.set_condition(section, :noisy(2500)) }
+  expect survey.bus.recover(edit survey.cable).given_up_for_noise is some(5..=14)
+}
