@@ -17,7 +17,7 @@ These were decided without the owner.
 8. Damage to one module's window never costs another module its samples.
 9. Accepting a spare, or failing to, uses up no module's latched samples.
 10. The bus only lists modules that it discovered or that the caller accepted.
-11. Under steady noise, with the default attempts, a sound section is never called silent.
+11. Under steady noise, with the default attempts, a sound section is never called silent or given up for noise.
 
 ## Other rules
 - A damaged frame isn't sent again. A module whose window it didn't bring home is absent for that tick.

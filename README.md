@@ -101,11 +101,13 @@ So the section that's named is faulty, but it may only be noisy, and it may not 
 ## When recovery gives up a noisy section
 If any of its frames comes back damaged, recovery sends 1,024 more probes, and reads from the modules' counters how many of them each wire damaged. From that it works out how many hydrophones' samples each turning point would deliver. It then takes the noisy sections from the tail toward the vessel, and **moves the turning point ahead of one if that should deliver over a tenth more than the best choice so far.** The lead-in is never given up, and nothing is remembered from an earlier recovery.
 
-Very heavy noise is still reported as a `silent` section, but it's weighed in the same way, so frames may go past the last reachable module. If no probe gets through it intact, it's judged by the damaged replies.
+Very heavy noise is still reported as a `silent` section, but it's weighed in the same way, so frames may go past the last reachable module.
+
+Behind the last module that can be heard, no counter can be read. There it goes by *echoes*, which are replies whose header is unharmed, and looks for the sections at which they fall off. **A section is only given up if a counter shows its noise, or if fresh probes show a fall in echoes there that chance would give less than once in a billion times.** Any other loss is spread over the stretch where it was seen, and only counts against going that far.
 
 - **Noise that spoils none of recovery's frames is missed.** Only two probes cross the last section, three the one before it, and so on. If samples are still being lost near the tail, recover again, or use `turn_at`. A later recovery can miss the same noise, and take the section back.
 - **It supposes that bit errors are independent and steady.** For such noise, the other choice was at most a quarter better in a sweep of single noisy sections, unless the noise was missed. The simulator's errors are more evenly spaced than that. With them, the other choice was up to two thirds better for 16-channel modules at 1 bit in 300, and can be many times better in heavier noise.
-- **Behind a section that no probe gets through,** all noise is put down to that section, and every module is taken to have its window. If there's a real silence behind it as well, frames are turned at the last module that could be heard.
+- **Behind a section that no probe gets through,** lighter noise is missed, and every module is taken to have its window. If there's a real silence behind it as well, frames are turned at the last module that could be heard.
 - **Modules behind the last reachable one don't get their windows back,** even if frames go past it.
 - **If the cable fails during the measuring,** nothing is given up for noise.
 
@@ -158,7 +160,7 @@ The rules under "Readings" and "Damage" are proved one step at a time. That the 
 - A module, or the vessel, counts a frame once if it arrives damaged and not flagged, and otherwise doesn't count it. So the module behind a sound section never counts a frame again.
 - Given the counters that an inspection read, each one's growth is put down to the wire that it watches. Reading them all in time, through noise and restarts, is only tested.
 - A change to any one byte of an intact frame, or of a sealed window, is caught. A window that nobody wrote is never sealed, even with one byte changed.
-- A section that's given up for noise is never the lead-in, and frames are then turned just ahead of it. It isn't proved to be a noisy one, and with two noisy sections it may not be (REVIEWS.md).
+- A section that's given up for noise is never the lead-in, and frames are then turned just ahead of it. That it's a noisy one is only tested.
 
 **A clean break**
 - On a clean cable, discovery finds the modules in order, as far as the break or the tail. `collect` gets its frame back from the last of them, unless the turning point is nearer.

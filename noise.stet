@@ -17,17 +17,22 @@ pub data Stage {
   returning: F64 = 1.0,
   // This is none if the module wouldn't write a window, or a reading wouldn't believe it.
   channels: Channels?,
+  // Whether those shares are only guessed from a loss that wasn't traced to this section. It's
+  // weighed all the same, but the section may be sound.
+  is_guess: Bool = false,
 }
 
-pub fn Stage.is_noisy(self) -> Bool { @outbound < 1.0 or @returning < 1.0 }
+pub fn Stage.is_noisy(self) -> Bool { not @is_guess and (@outbound < 1.0 or @returning < 1.0) }
 
 // Returns the section to turn frames around ahead of, if there is one. Each choice has to be
 // clearly better than the last, so that light noise just ahead of heavy noise isn't named in its
 // place.
 pub fn section_to_give_up(stages: [Stage]) -> Int? {
-  // It's never the lead-in, and never a section that damaged nothing.
+  // It's never the lead-in, and never a section that wasn't shown to do damage.
   claim if result is some(section) {
-    2 <= section <= stages.size and stages[section - 1].is_noisy()
+    2 <= section <= stages.size
+      and stages[section - 1].is_noisy()
+      and not stages[section - 1].is_guess
   }
 
   samples = expected_samples(stages)

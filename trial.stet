@@ -1,6 +1,7 @@
 // Measures the noise on each section. It only sends probes, so it uses up no latched samples.
 import ./controller { Answer, Controller, Walk }
-import ./frame { Position, Status, header_size, hops_size }
+import ./echo
+import ./frame { Position, Status }
 import ./layout { Layout }
 import ./link { Link }
 import ./noise { Stage }
@@ -89,9 +90,8 @@ pub fn measure(
   stages
 }
 
-// Estimates the stages behind the `heard` modules from damaged replies, since no status comes back
-// intact from there. All of their noise is put down to the first, and their modules are taken to
-// have windows. Returns none if most probes don't come back at all.
+// Estimates the stages behind the `heard` modules from echoes, and takes their modules to have
+// windows. Returns none if most probes don't come back at all.
 pub fn estimate_rest(
   edit controller: Controller,
   edit link: any Link,
@@ -104,60 +104,33 @@ pub fn estimate_rest(
   // Frames are then sent as far as the tail, so no section on their way may go unweighed.
   claim if result is some(stages) { heard + stages.size == layout.modules.size }
 
-  tail = layout.modules.size
   errors_before = try return_errors(edit controller, edit link, layout, heard)
-  hops = try echoes(edit controller, edit link, layout, tail)
+  first = try echo.send_run(edit controller, edit link, layout, heard + 1)
   errors = (try return_errors(edit controller, edit link, layout, heard)) -% errors_before
-  ahead = if heard == 0 {
-    trial_size
-  } else {
-    (try echoes(edit controller, edit link, layout, heard)).size
-  }
+  var near = try echo.send_run(edit controller, edit link, layout, heard)
+  var stages = List<Stage>(), fewest = near.echoes
+  for far in try echo.search(edit controller, edit link, layout, first) {
+    // Only the first section has a counter that can be read.
+    counted = if near.reach == heard { errors } else { 0 }
+    is_guess = counted == 0 and not echo.shows_noise(edit controller, edit link, layout, near, far)
 
-  // A break may turn frames around before the tail. Any one count of hops may have been damaged,
-  // and through very heavy noise they all may, so it only says which modules would write.
-  reached: Int = hops.sorted().get(hops.size / 2) else tail
-  var stages = List.filled_by(tail - heard, index => Stage {
-    channels: if heard + index < reached { layout.modules[heard + index].channels } else { none },
-  })
+    // The loss is split evenly among the wires. The counter may show that its own is worse.
+    odds = if far.echoes < fewest { F64(far.echoes) / F64(fewest) } else { 1.0 }
+    share = noise.probe_share(echo.bits * (far.reach - near.reach), odds)
+    for index in near.reach..far.reach {
+      stages.push(Stage {
+        outbound: share,
+        returning: min(share, share_unharmed(counted, first.sent)),
+        channels: if index < far.turned_at { layout.modules[index].channels } else { none },
+        is_guess,
+      })
+    }
 
-  // A loss that's within four standard deviations may be the work of the noise ahead.
-  lost = ahead - hops.size
-  if lost > 0 and lost * lost > 16 * (ahead + hops.size) and edit stages.get(0) is some(first) {
-    // The loss is split between the two wires. A counter may show that the returning one is worse.
-    first.outbound =
-      noise.probe_share(2 * 8 * (header_size - hops_size), F64(hops.size) / F64(ahead))
-    first.returning = min(first.outbound, share_unharmed(errors, trial_size))
+    fewest = min(fewest, far.echoes)
+    near = far
   }
 
   stages
-}
-
-// Sends a run of probes, and returns the count of hops in each reply that has the rest of its
-// header unharmed. Returns none if most get no reply.
-fn echoes(
-  edit controller: Controller,
-  edit link: any Link,
-  layout: Layout,
-  reach: Position,
-) -> List<u16>? {
-  claim controller.assignments == old controller.assignments
-
-  probe = controller.next_probe(layout.id, reach)
-  header = probe.encode()
-  var hops = List<u16>(), unanswered = 0
-  for _ in 0..trial_size {
-    if unanswered > trial_size / 2 or not link.has_carrier() { return none }
-    bytes = match take controller.send(edit link, probe, 0) {
-      :answered(answer) => answer.bytes
-      :lost(_, reply) => reply
-    }
-
-    if bytes.is_empty() { unanswered += 1 }
-    if bytes.slice(hops_size, header_size) == header[hops_size..] { hops.push(frame.hops(bytes)) }
-  }
-
-  hops
 }
 
 // A counter may also have counted a few frames that damage sent past their reach.
