@@ -235,3 +235,23 @@ test "recovery doesn't go through noise for spares that it wasn't told to accept
   expect other.recover(edit cable).given_up_for_noise is none
   expect bus.recover(edit cable).given_up_for_noise == 5
 }
+
+test "a position past the end of the list is refused, even if a report calls it changed" {
+  var cable = Cable.new(identities([8; 5]))
+  cable.set_condition(4, :broken)
+  var bus = Bus.discover(edit cable)
+  cable.set_condition(4, :sound)
+  expect bus.inspect(edit cable).fault == :changed(4)
+
+  cable.latch(7, (position, channel) => sound(7, position, channel))
+  for position in [4, 6] {
+    var refusal = ""
+    bus.accept(edit cable, position) catch failure { refusal = "{failure}" }
+    expect refusal == "module {position} isn't listed, so discover the chain again"
+  }
+
+  expect bus.modules() == identities([8; 3]) and bus.reach == 3
+  expect bus.collect(edit cable, 7).samples()
+    == List.filled_by(24, index => some(sound(7, index / 8 + 1, index % 8)))
+  expect Bus.discover(edit cable).modules() == identities([8; 5])
+}
