@@ -74,6 +74,8 @@ pub type NotAccepted =
   | wrong_channels(Station, Channels)
   // The module at this position answered, and then wasn't heard to take its window.
   | not_assigned(Int)
+  // This position is past the end of the list, so it has no window. Discover the chain again.
+  | not_listed(Int)
 
 NotAccepted is Shown {
   fn text(self) -> Text {
@@ -83,6 +85,7 @@ NotAccepted is Shown {
         + " has {found.identity.channels.with_noun("channel", "channels")}"
         + ", but its window is for {channels}"
       :not_assigned(position) => "module {position} didn't take its window"
+      :not_listed(position) => "module {position} isn't listed, so discover the chain again"
     }
   }
 }

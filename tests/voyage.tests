@@ -75,6 +75,7 @@ fn Model.without_window(self) -> List<Int> {
 }
 
 fn Model.refusal(self, position: Place) -> NotAccepted? {
+  if position > @listed.size { return :not_listed(position) }
   if position > @reachable() { return :unreachable(position) }
   identity = @plugged[position - 1]
   channels = @discovered[position - 1].channels
@@ -167,7 +168,7 @@ fn Voyage.act(edit self, action: Action, risk: Risk) {
     :stall(position) => @collect(position, risk)
     :inspect => @inspect()
     :recover => @recover()
-    :accept(position) => @accept(min(position, @model.listed.size))
+    :accept(position) => @accept(position)
     :discover(up_to) => @discover(up_to)
   }
 }
@@ -181,7 +182,7 @@ fn Voyage.weather(edit self, action: Action, section: Place, mishap: Mishap) {
   farthest = match action {
     :collect | :stall(_) => @model.reach
     :inspect | :recover => size
-    :accept(position) => min(position, @model.listed.size)
+    :accept(position) => if position <= @model.listed.size { position } else { 0 }
     :discover(up_to) => up_to
   }
 
@@ -305,7 +306,7 @@ fn Voyage.recover(edit self) {
 fn Voyage.accept(edit self, position: Place) {
   refusal = @model.refusal(position)
   @bus.accept(edit @cable, position) catch failure {
-    expect failure == refusal and @bus.modules() == @model.listed
+    expect failure == refusal and @bus.modules() == @model.listed and @bus.reach == @model.reach
     return
   }
 
