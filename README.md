@@ -83,7 +83,7 @@ not accepted: module 5 can't be reached
 the last reachable module is 4 (serial 104); section 5 is broken
 ```
 
-The spare is delivered from the next frame on, and is then treated as if it had been discovered there. The other windows, the frame's size, the turning point, unreported errors and every module's latched samples stay as they were. Accepting the module that's already listed only gives it its window back, if it has lost it. The position has to be one that was discovered.
+The spare is delivered from the next frame on, and is then treated as if it had been discovered there. The other windows, the frame's size, the turning point, unreported errors and every module's latched samples stay as they were. Accepting the module that's already listed only gives it its window back, if it has lost it.
 
 If it fails, the list of modules is as it was:
 
@@ -92,6 +92,7 @@ If it fails, the list of modules is as it was:
 | `unreachable(position)` | No answer comes from that position. | Inspect, to find the fault. |
 | `wrong_channels(found, channels)` | The module has more or fewer channels than the window is for. | Use a spare that matches, or discover the chain again. |
 | `not_assigned(position)` | The module answered, and then wasn't heard to take the window. | Try again. |
+| `not_listed(position)` | The position is past the end of the list, whether or not a module is there. | Discover the chain again. |
 
 ## Which section is called silent
 If a probe fails 64 times (the `attempts` of `discover`), and doesn't then get through after all, **the section that loses the most probes on its way is called silent, of those that are shown to be at fault.** That's shown if a counter has just counted damage on the section, or if the module ahead of it answers 64 times while the one behind answers at most a sixteenth as often. Chance does that to a sound section less than once in 10^16.
@@ -146,7 +147,8 @@ The rules under "Readings" and "Damage" are proved one step at a time. That the 
 **Spares**
 - Only `accept` changes the list of modules, or offers a window to a module that isn't on it. It changes just the position that it's given, and none if it fails.
 - It moves no window, and leaves alone the turning point and the record of which errors have been reported.
-- On a clean cable, it lists the module that's at the position. It fails just when that's behind a break or has another number of channels, and says which.
+- It refuses any position past the end of the list as `not_listed`, and then changes nothing on the bus or the cable.
+- On a clean cable, it lists the module that's at any other position. It fails just when that's behind a break or has another number of channels, and says which.
 - A window that one module sealed never passes for that of another serial number, in the same layout, position and tick. So a spare that wasn't accepted isn't taken for the listed module, even if it holds the window.
 - That an accepted spare is then delivered is only tested.
 
@@ -181,7 +183,7 @@ The claims that join the vessel's code to a module's are in proved.stet.
 - That different chains get different layout ids. An id is a CRC-32C too, so about one pair of chains in four billion shares one. That only matters if a bus is still used after a different chain has been discovered.
 - A break at every section of a 480-module cable and a spare at every position, and streaming against a plain version that builds the reply at once.
 
-It hasn't been run on real hardware. A position or a buffer size that's out of range is a caller's mistake, and is checked at run time. So are some indexes and sums in the simulator, the bus and its readings.
+It hasn't been run on real hardware. A position or a buffer size that's out of range is a caller's mistake, and is checked at run time, though `accept` just refuses a position past the end of the list. So are some indexes and sums in the simulator, the bus and its readings.
 
 ## Speed
 On one core of a recent Xeon, with 480 modules of 8 channels, the simulator discovers the chain in 30 ms, inspects it in 11 ms, and carries a 14 KB frame out and back in 0.55 ms. That's over three times as fast as sampling at 500 Hz. A byte at a time, a frame takes 250 ms. A recovery that measures noise takes about 0.2 s, or up to 2 s if the noise is very heavy. Each of these times grows with the square of the number of modules.

@@ -217,16 +217,20 @@ pub fn Bus.recover(edit self, edit link: any Link) -> Report {
 // Lists the module that's now at this position, such as a spare, and gives it that position's
 // window. If that fails, the list is as it was. It uses up no latched samples, and leaves the
 // turning point and any unreported errors alone.
-pub fn Bus.accept(edit self, edit link: any Link, position: Position) fails NotAccepted {
-  require position <= @modules().size
+pub fn Bus.accept(edit self, edit link: any Link, position: Int) fails NotAccepted {
+  require position >= 1
   spec before = (old self).modules()
   claim @reach == old @reach and identical(@tally, old @tally)
   claim if fails { @modules() == before }
   claim @modules().size == before.size
     and every i, identity in @modules() { i == position - 1 or identity == before[i] }
 
+  // Just the positions past the end of the list are refused as such, and without sending a frame.
+  claim (fails :not_listed(at) and at == position) == (position > before.size)
+  claim if position > before.size { identical(self, old self) and identical(link, old link) }
+
   // On a clean chain it lists the module that's there, unless that's out of reach or doesn't fit.
-  claim if (old link).clean_chain() is some(chain) {
+  claim if position <= before.size and (old link).clean_chain() is some(chain) {
     channels = before[position - 1].channels
     link.clean_chain() == chain and match chain.get(position - 1) {
       some(identity) => if identity.channels == channels {
@@ -247,6 +251,8 @@ pub fn Bus.accept(edit self, edit link: any Link, position: Position) fails NotA
     (sent.command is :restore(_, _) and sent.reach == position)
       or (old @controller.assignments).has(sent)
   }
+
+  if position > @layout.modules.size { fail :not_listed(position) }
 
   probe = @controller.next_probe(@layout.id, position)
   answer = @controller.ask(edit link, probe) else fail :unreachable(position)

@@ -12,6 +12,7 @@ pub type Fault =
   // This section has a carrier, but little or nothing comes back intact through it.
   | silent(Int)
   // The module at this position isn't the one that's listed there. Accept it, or discover again.
+  // One that's past the end of the list can only be discovered.
   | changed(Int)
 
 pub data Report {

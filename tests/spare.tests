@@ -154,11 +154,17 @@ test "a spare with more or fewer channels is refused" {
 
 test "a refusal says why" {
   spare = Station { position: 3, identity: Identity { serial: 900, channels: 1 } }
-  refusals = [NotAccepted.unreachable(4), :wrong_channels(spare, 8), :not_assigned(2)]
+  refusals = [
+    NotAccepted.unreachable(4),
+    :wrong_channels(spare, 8),
+    :not_assigned(2),
+    :not_listed(6),
+  ]
   expect refusals.map(refusal => "{refusal}") == [
     "module 4 can't be reached",
     "module 3 (serial 900) has 1 channel, but its window is for 8",
     "module 2 didn't take its window",
+    "module 6 isn't listed, so discover the chain again",
   ]
 }
 
@@ -244,10 +250,8 @@ test "a position past the end of the list is refused, even if a report calls it 
   expect bus.inspect(edit cable).fault == :changed(4)
 
   cable.latch(7, (position, channel) => sound(7, position, channel))
-  for position in [4, 6] {
-    var refusal = ""
-    bus.accept(edit cable, position) catch failure { refusal = "{failure}" }
-    expect refusal == "module {position} isn't listed, so discover the chain again"
+  for position in [4, 6, 65_535, Int.max_value()] {
+    expect bus.accept(edit cable, position) fails :not_listed(position)
   }
 
   expect bus.modules() == identities([8; 3]) and bus.reach == 3
