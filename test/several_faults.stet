@@ -113,10 +113,40 @@ pub fn heavy_noise_behind_heavy(seed: Int) {
   }
 }
 
+// Returns a survey whose section 400 is silent, and whose frames are turned ahead of it.
+fn turned_at_silence() -> Survey {
+  var survey = Survey.new(0)
+  survey.set([400], :silent)
+  _ = survey.recover()
+  survey.check(survey.bus.reach == 399, "frames to be turned at module 399")
+  survey
+}
+
+fn heavy_noise_ahead_of_silence(section: Int) {
+  var survey = turned_at_silence()
+  survey.set([section], :noisy(250))
+  survey.check_names(survey.recover(), [section, 400])
+  survey.check(survey.bus.reach == 399, "frames still to be turned at module 399")
+  survey.check(survey.listen() > 400.0, "over 400 samples a tick")
+
+  survey.set([section, 400], :sound)
+  _ = survey.recover()
+  survey.check(survey.listen() == 3840.0, "every sample after the repair")
+}
+
+fn silence_ahead_of_silence() {
+  var survey = turned_at_silence()
+  survey.set([4], :silent)
+  survey.check(survey.recover().fault == :silent(4), "section 4 to be called silent")
+  survey.check(survey.bus.reach == 3 and survey.listen() == 24.0, "the samples of three modules")
+}
+
 fn main() {
   for seed in [5, 28] { heavy_noise_behind_light(seed) }
   for seed in [1, 15, 37, 80, 86] { heavy_noise_amid_light(seed) }
   many_noisy_connectors(2)
   for seed in 0..3 { silence_behind_noisy_connectors(seed) }
   heavy_noise_behind_heavy(2)
+  for section in [1, 4] { heavy_noise_ahead_of_silence(section) }
+  silence_ahead_of_silence()
 }
