@@ -228,3 +228,37 @@ test "noise that's spread too thinly to be located still counts against going th
   for section in 1..=60 { survey.cable.set_condition(section, :noisy(2500)) }
   expect survey.bus.recover(edit survey.cable).given_up_for_noise is some(5..=14)
 }
+
+// A recovery turns frames ahead of a fault, and then a nearer section turns noisy. A second
+// recovery mustn't lose what was still coming home, and a third, after a repair, brings everything
+// back.
+fn check_second_recovery(near: Int, spacing: Int, at_far: Condition, seed: u64) {
+  var survey = Survey.new([8; 24], seed)
+  survey.cable.set_condition(20, at_far)
+  _ = survey.bus.recover(edit survey.cable)
+  expect survey.bus.reach == 19
+
+  survey.cable.set_condition(near, :noisy(spacing))
+  delivered = survey.listen(200)
+  _ = survey.bus.recover(edit survey.cable)
+  expect survey.bus.reach == 19
+    or (survey.bus.reach == near - 1 and 3 * survey.listen(200) > 2 * delivered)
+
+  for section in [near, 20] { survey.cable.set_condition(section, :sound) }
+  _ = survey.bus.recover(edit survey.cable)
+  expect survey.listen(1) == 24 * 8
+}
+
+test "a recovery doesn't throw away a turning point that works" (near: u8, level: u16, seed: u64) {
+  at_far = each(Condition.silent, :noisy(20), :noisy(250))
+  check_second_recovery(1 + near % 4, 150 + level % 500, at_far, seed)
+}
+
+// Around 290, one probe in a few thousand gets through, so a module may be heard once and not
+// again.
+test "that holds if a module is only heard by luck" {
+  near = each(1, 2)
+  for seed in 0..40 {
+    check_second_recovery(near, 284 + seed % 8, :silent, u64(seed))
+  }
+}
