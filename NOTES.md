@@ -19,6 +19,7 @@ These were decided without the owner.
 10. The bus only lists modules that it discovered or that the caller accepted.
 11. Under steady noise, with the default attempts, a sound section is never called silent or given up for noise.
 12. A refused position leaves the list of modules, the turning point and every latched sample as they were.
+13. Once the cable is mended, one recovery brings back every module.
 
 ## Other rules
 - A damaged frame isn't sent again. A module whose window it didn't bring home is absent for that tick.

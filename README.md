@@ -104,11 +104,12 @@ If any of its frames comes back damaged, recovery sends 1,024 more probes, and r
 
 Very heavy noise is still reported as a `silent` section, but it's weighed in the same way, so frames may go past the last reachable module.
 
-Behind the last module that can be heard, no counter can be read. There it goes by *echoes*, which are replies whose header is unharmed, and looks for the sections at which they fall off. **A section is only given up if a counter shows its noise, or if fresh probes show a fall in echoes there that chance would give less than once in a billion times.** Any other loss is spread over the stretch where it was seen, and only counts against going that far.
+Behind the last module that can be heard, no counter can be read. There it goes by *echoes*, which are replies whose header is unharmed, and looks for the sections at which they fall off. If replies stop altogether at a section, frames are turned ahead of it, though the report only names the nearer fault. **A section is only given up if a counter shows its noise, or if fresh probes show a fall in echoes there that chance would give less than once in a billion times.** Any other loss is spread over the stretch where it was seen, and only counts against going that far.
 
 - **Noise that spoils none of recovery's frames is missed.** Only two probes cross the last section, three the one before it, and so on. If samples are still being lost near the tail, recover again, or use `turn_at`. A later recovery can miss the same noise, and take the section back.
 - **It supposes that bit errors are independent and steady.** For such noise, the other choice was at most a quarter better in a sweep of single noisy sections, unless the noise was missed. The simulator's errors are more evenly spaced than that. With them, the other choice was up to two thirds better for 16-channel modules at 1 bit in 300, and can be many times better in heavier noise.
-- **Behind a section that no probe gets through,** lighter noise is missed, and every module is taken to have its window. If there's a real silence behind it as well, frames are turned at the last module that could be heard.
+- **Noise that the echoes can't trace to one section is gone through,** even if an earlier recovery had given it up. Behind a simulated lead-in at 1 error in 250 bits, a section at 1 in 600 is found, and one at 1 in 1,000 about half the time, which can cost a third of the samples. Behind a lead-in at 1 in 130, so few echoes come back that even heavy noise may be missed, though a silence isn't.
+- **Behind the last module that can be heard,** every module is taken to have its window. If a module is heard once by luck and then can't be read, that goes for the whole cable, which is judged by echoes alone.
 - **Modules behind the last reachable one don't get their windows back,** even if frames go past it.
 - **If the cable fails during the measuring,** nothing is given up for noise.
 

@@ -8,6 +8,7 @@ pub module
 
 import ./cable
 import ./controller { Controller, Walk }
+import ./echo
 import ./frame { Command, Header, Status }
 import ./layout { Layout }
 import ./link
@@ -290,14 +291,23 @@ fn Bus.weigh_noise(edit self, edit link: any Link, walk: Walk) -> Int? {
 
   heard = trial.walk_on(edit @controller, edit link, @layout, walk)
   count = min(heard.statuses.size, @layout.modules.size)
-  var stages = try trial.measure(edit @controller, edit link, @layout, count)
-  var farthest = @reach_after(heard)
-  if heard.ends_in_silence
-      and count < @layout.modules.size
-      and trial.estimate_rest(edit @controller, edit link, @layout, count) is some(rest) {
-    stages.extend(rest)
-    farthest = @layout.modules.size
+  var stages = trial.measure(edit @controller, edit link, @layout, count) else {
+    // If probes still get that far, the cable hasn't failed, and a module was only heard by luck.
+    if echo.send_run(edit @controller, edit link, @layout, count)?.turned_at != count {
+      return none
+    }
+
+    []
   }
+
+  // Frames go no farther than has been weighed, unless it's a break or the tail that stops them.
+  tail = @layout.modules.size
+  is_cut_short = heard.ends_in_silence or stages.size < count
+  if is_cut_short and stages.size < tail {
+    stages.extend(trial.estimate_rest(edit @controller, edit link, @layout, stages.size))
+  }
+
+  farthest = if is_cut_short { stages.size } else { tail }
 
   // If the trouble has passed, the reach is left to agree with the report.
   if not stages.any(stage => stage.is_noisy()) { return none }

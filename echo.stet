@@ -55,29 +55,31 @@ pub fn send_run(
   Run { reach, sent, echoes: hops.size, turned_at }
 }
 
-// Returns runs from this one to the tail, nearest first. It halves each stretch over which echoes
-// seem to fall, until that's a single section.
+// Returns runs from this one to the tail, or to the module ahead of a silence, nearest first. It
+// halves each stretch over which echoes seem to fall or replies stop, until that's a single
+// section.
 pub fn search(
   edit controller: Controller,
   edit link: any Link,
   layout: Layout,
   first: Run,
-) -> List<Run>? {
+) -> List<Run> {
   claim controller.assignments == old controller.assignments
 
   tail = layout.modules.size
-  var runs: List<Run> = [first], near = first, farther = List<Run>()
+  var runs: List<Run> = [first], near = first, farther = List<(Size, Run?)>()
   if near.reach < tail {
-    farther.push(try send_run(edit controller, edit link, layout, tail))
+    farther.push((tail, send_run(edit controller, edit link, layout, tail)))
   }
 
-  while farther.pop() is some(far) {
-    if far.reach > near.reach + 1 and fall(near, far) > suspect_fall {
-      middle = try send_run(edit controller, edit link, layout, (near.reach + far.reach) / 2)
-      farther.extend([far, middle])
+  while farther.pop() is some((reach, run)) {
+    is_even = run is some(far) and fall(near, far) <= suspect_fall
+    if is_even or reach == near.reach + 1 {
+      near = run else break
+      runs.push(near)
     } else {
-      runs.push(far)
-      near = far
+      middle = (near.reach + reach) / 2
+      farther.extend([(reach, run), (middle, send_run(edit controller, edit link, layout, middle))])
     }
   }
 

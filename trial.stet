@@ -90,26 +90,26 @@ pub fn measure(
   stages
 }
 
-// Estimates the stages behind the `heard` modules from echoes, and takes their modules to have
-// windows. Returns none if most probes don't come back at all.
+// Estimates the stages behind the `heard` modules from echoes, as far as the tail or a section that
+// swallows most probes. Their modules are taken to have windows.
 pub fn estimate_rest(
   edit controller: Controller,
   edit link: any Link,
   layout: Layout,
   heard: Size,
-) -> List<Stage>? {
+) -> List<Stage> {
   require heard < layout.modules.size
   claim controller.assignments == old controller.assignments
 
-  // Frames are then sent as far as the tail, so no section on their way may go unweighed.
-  claim if result is some(stages) { heard + stages.size == layout.modules.size }
+  // A module that was only heard by luck may not give its counter, and then echoes have to do.
+  before = return_errors(edit controller, edit link, layout, heard)
+  first = echo.send_run(edit controller, edit link, layout, heard + 1) else return []
+  after = return_errors(edit controller, edit link, layout, heard)
+  errors = if before is some(earlier) and after is some(later) { later -% earlier } else { 0 }
 
-  errors_before = try return_errors(edit controller, edit link, layout, heard)
-  first = try echo.send_run(edit controller, edit link, layout, heard + 1)
-  errors = (try return_errors(edit controller, edit link, layout, heard)) -% errors_before
-  var near = try echo.send_run(edit controller, edit link, layout, heard)
+  var near = echo.send_run(edit controller, edit link, layout, heard) else return []
   var stages = List<Stage>(), fewest = near.echoes
-  for far in try echo.search(edit controller, edit link, layout, first) {
+  for far in echo.search(edit controller, edit link, layout, first) {
     // Only the first section has a counter that can be read.
     counted = if near.reach == heard { errors } else { 0 }
     is_guess = counted == 0 and not echo.shows_noise(edit controller, edit link, layout, near, far)
@@ -133,8 +133,9 @@ pub fn estimate_rest(
   stages
 }
 
-// A counter may also have counted a few frames that damage sent past their reach.
-fn share_unharmed(damaged: u32, sent: Int) -> F64 { F64(max(sent - damaged, 0)) / F64(sent) }
+// A counter may also have counted a few frames that damage sent past their reach. The share is
+// never quite 0, since a window is shorter than a probe, and may get through where no probe does.
+fn share_unharmed(damaged: u32, sent: Int) -> F64 { F64(max(sent - damaged, 1)) / F64(sent) }
 
 // Reads the counter of returning frames at a position, where 0 is the vessel.
 fn return_errors(

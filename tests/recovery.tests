@@ -239,19 +239,28 @@ fn check_second_recovery(near: Int, spacing: Int, at_far: Condition, seed: u64) 
   expect survey.bus.reach == 19
 
   survey.cable.set_condition(near, :noisy(spacing))
-  delivered = survey.listen(200)
+  var before = copy survey
   _ = survey.bus.recover(edit survey.cable)
   expect survey.bus.reach == 19
-    or (survey.bus.reach == near - 1 and 3 * survey.listen(200) > 2 * delivered)
+    or (survey.bus.reach == near - 1 and 3 * survey.listen(200) > 2 * before.listen(200))
 
   for section in [near, 20] { survey.cable.set_condition(section, :sound) }
   _ = survey.bus.recover(edit survey.cable)
   expect survey.listen(1) == 24 * 8
 }
 
-test "a recovery doesn't throw away a turning point that works" (near: u8, level: u16, seed: u64) {
-  at_far = each(Condition.silent, :noisy(20), :noisy(250))
+test "a recovery doesn't throw away a turning point that works" (
+  near: u8,
+  level: u16,
+  far: u8,
+  seed: u64,
+) {
+  at_far = [Condition.silent, :noisy(20), :noisy(250)][far % 3]
   check_second_recovery(1 + near % 4, 150 + level % 500, at_far, seed)
+}
+
+test "that holds behind a lead-in that damages every probe, but not every window" {
+  check_second_recovery(1, each(130, 140, 151), each(Condition.silent, :noisy(20)), 8)
 }
 
 // Around 290, one probe in a few thousand gets through, so a module may be heard once and not
