@@ -1,10 +1,7 @@
 # Notes
 
 ## Open questions
-These were decided without the owner.
-
-- **May a spare have a different number of channels?** Taken that it may not, so it's refused until the chain is discovered again. A wider one doesn't fit the window, and a narrower one would change the width of the records. The alternative is to accept a narrower one, with its missing hydrophones absent.
-- **May a module be accepted while it's listed at another position?** Taken that it may, since two modules that have been swapped could otherwise never be accepted. It's listed twice until the other position is accepted too, and is only delivered where it really is.
+None.
 
 ## Rules that must always hold
 1. A module writes only its own window and the shared bookkeeping fields, whatever bytes it's sent.
@@ -34,6 +31,7 @@ These were decided without the owner.
 - Discovery fails on a silent section, unless `up_to` stops it short.
 - A discovery that fails may already have given out some windows. If the chain had changed since the old bus discovered it, even by a spare that was accepted, those modules are absent to that bus until it recovers.
 - A module that isn't the one listed at its position stays absent until it's accepted, or the chain is discovered again. A report gives that change as its fault, in place of any fault farther down.
+- A module may be accepted while it's listed at another position, as after a swap. It's listed twice until the other position is accepted too, and is only delivered where it really is.
 - A spare that wasn't accepted is absent even if it took the window, as when its replies were lost. So is one that only another bus accepted.
 - A report's errors are those since the last report, or since discovery, and may include some that the discovery's own frames met. Those of a module that's out of reach are reported when it answers again. A module that discovery didn't find, such as a spare, reports all that it has counted since it was powered up, whether or not it's accepted.
 - If a module's 32-bit counter wraps between two reports, some of its errors may be missed.
