@@ -35,6 +35,7 @@ pub fn send_run(
   sent: Size = run_size,
 ) -> Run? {
   claim controller.assignments == old controller.assignments
+  claim if result is some(run) { run.reach == reach }
 
   if reach == 0 { return Run { reach, sent, echoes: sent, turned_at: 0 } }
   probe = controller.next_probe(layout.id, reach)
@@ -64,7 +65,9 @@ pub fn search(
   layout: Layout,
   first: Run,
 ) -> List<Run> {
+  require first.reach <= layout.modules.size
   claim controller.assignments == old controller.assignments
+  claim every run in result { run.reach <= layout.modules.size }
 
   tail = layout.modules.size
   var runs: List<Run> = [first], near = first, farther = List<(Size, Run?)>()
@@ -73,6 +76,9 @@ pub fn search(
   }
 
   while farther.pop() is some((reach, run)) {
+    invariant near.reach <= tail and every done in runs { done.reach <= tail }
+    invariant every next in farther { next.0 <= tail and (next.1?.reach else 0) <= tail }
+
     is_even = run is some(far) and fall(near, far) <= suspect_fall
     if is_even or reach == near.reach + 1 {
       near = run else break

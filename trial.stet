@@ -100,6 +100,7 @@ pub fn estimate_rest(
 ) -> List<Stage> {
   require heard < layout.modules.size
   claim controller.assignments == old controller.assignments
+  claim heard + result.size <= layout.modules.size
 
   // A module that was only heard by luck may not give its counter, and then echoes have to do.
   before = return_errors(edit controller, edit link, layout, heard)
@@ -110,6 +111,8 @@ pub fn estimate_rest(
   var near = echo.send_run(edit controller, edit link, layout, heard) else return []
   var stages = List<Stage>(), fewest = near.echoes
   for far in echo.search(edit controller, edit link, layout, first) {
+    invariant heard + stages.size <= layout.modules.size
+
     // Only the first section has a counter that can be read.
     counted = if near.reach == heard { errors } else { 0 }
     is_guess = counted == 0 and not echo.shows_noise(edit controller, edit link, layout, near, far)
@@ -117,7 +120,7 @@ pub fn estimate_rest(
     // The loss is split evenly among the wires. The counter may show that its own is worse.
     odds = if far.echoes < fewest { F64(far.echoes) / F64(fewest) } else { 1.0 }
     share = noise.probe_share(echo.bits * (far.reach - near.reach), odds)
-    for index in near.reach..far.reach {
+    for index in heard + stages.size..far.reach {
       stages.push(Stage {
         outbound: share,
         returning: min(share, share_unharmed(counted, first.sent)),
