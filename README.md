@@ -148,7 +148,7 @@ The rules under "Readings" and "Damage" are proved one step at a time. That the 
 **Spares**
 - Only `accept` changes the list of modules, or offers a window to a module that isn't on it. It changes just the position that it's given, and none if it fails.
 - It moves no window, and leaves alone the turning point and the record of which errors have been reported.
-- It refuses any position past the end of the list as `not_listed`, and then changes nothing on the bus or the cable.
+- It refuses just the positions past the end of the list as `not_listed`, and then changes nothing on the bus or the cable.
 - On a clean cable, it lists the module that's at any other position. It fails just when that's behind a break or has another number of channels, and says which.
 - A window that one module sealed never passes for that of another serial number, in the same layout, position and tick. So a spare that wasn't accepted isn't taken for the listed module, even if it holds the window.
 - That an accepted spare is then delivered is only tested.
@@ -167,7 +167,7 @@ The rules under "Readings" and "Damage" are proved one step at a time. That the 
 
 **A clean break**
 - On a clean cable, discovery finds the modules in order, as far as the break or the tail. `collect` gets its frame back from the last of them, unless the turning point is nearer.
-- `inspect` and `recover` name that last module exactly, and `recover` gives up nothing for noise.
+- `inspect` and `recover` name that last module exactly, and `recover` gives up nothing for noise and lets frames go to the tail again. That their samples then come home is only tested.
 - Their fault is the first module that isn't the one listed at its position, which includes one past the end of the list. Failing that, it's the broken section, or none if every listed module answers.
 - None of this is proved if there's noise ahead of the break.
 
@@ -175,9 +175,10 @@ The claims that join the vessel's code to a module's are in proved.stet.
 
 ## What's only tested
 - The whole bus against a model, through generated voyages that mix breaks, silence, glitches, noise, breaks in mid-frame, stalls, restarts, swapped modules, accepted spares and new discoveries. They check every sample, fault and count of errors.
-- Finding a silent or noisy section, or a break that comes during an inspection, and that recovery gets samples flowing again. The tests include a fault that comes and goes, and two faults at once. Under noise it's a matter of odds, which fewer `attempts` make worse.
+- Finding a silent or noisy section, or a break that comes during an inspection, and that recovery gets samples flowing again. The tests include a fault that comes and goes, several faults at once, and noise on many sections or on one wire. Under noise it's a matter of odds, which fewer `attempts` make worse.
 - Accepting a spare through a flipped bit or a break in mid-frame, and that other modules' unreported errors are still in the next report.
 - What a damaged frame gives, for every flipped bit and every cut of a five-module cable's reply, and the shares that noise leaves on 480 modules.
+- That under steady noise a sound section is never called silent or given up, and that a second recovery keeps a turning point that works. slow/every_seed.stet tries the first with many seeds on 480 modules.
 - How recovery measures noise and chooses, and that it sends no extra frames if it meets no damage.
 - That the checksums catch wider damage, under random noise. Each is a CRC-32C, so about one badly damaged frame or window in four billion would pass.
 - That a window from another tick, layout or position isn't taken from a damaged frame. Its seal is sure to differ if just one of those does, and two ticks agree in their top 32 bits. Otherwise the odds are again one in four billion.
