@@ -8,17 +8,15 @@ pub module
 
 import ./cable
 import ./controller { Controller, Walk }
-import ./echo
 import ./frame { Command, Header, Status }
 import ./layout { Layout }
 import ./link
-import ./noise
 import ./reading
 import ./report
 import ./section
 import ./sensor
 import ./tally { Tally }
-import ./trial
+import ./turning
 import ./window
 
 pub type Burst = cable.Burst
@@ -210,8 +208,10 @@ pub fn Bus.recover(edit self, edit link: any Link) -> Report {
   walk = @controller.survey(edit link, @layout.id)
   var found = @report_on(walk)
   found.without_window.retain(position => not @assign(edit link, position, restores: true))
-  @reach = @reach_after(walk)
-  if @controller.has_seen_damage { found.given_up_for_noise = @weigh_noise(edit link, walk) }
+
+  chosen = turning.choose(edit @controller, edit link, @layout, walk)
+  @reach = chosen.reach
+  found.given_up_for_noise = chosen.given_up_for_noise
   found
 }
 
@@ -276,45 +276,6 @@ pub fn Bus.turn_at(edit self, position: Position) {
   require position <= @modules().size
 
   @reach = position
-}
-
-// A silent lead-in has no module ahead of it, so frames may as well go on being sent to the tail.
-fn Bus.reach_after(self, walk: Walk) -> Position {
-  stops_short = walk.ends_in_silence and 1 <= walk.statuses.size < @layout.modules.size
-  if stops_short { walk.statuses.size } else { @layout.modules.size }
-}
-
-// Measures the noise, and moves the reach to suit it. Returns the section that's given up, if any.
-// Noise that stops a walk may still let many windows through, so it looks behind a silence too.
-fn Bus.weigh_noise(edit self, edit link: any Link, walk: Walk) -> Int? {
-  claim if result is some(section) { 2 <= section and @reach == section - 1 }
-
-  heard = trial.walk_on(edit @controller, edit link, @layout, walk)
-  count = min(heard.statuses.size, @layout.modules.size)
-  var stages = trial.measure(edit @controller, edit link, @layout, count) else {
-    // If probes still get that far, the cable hasn't failed, and a module was only heard by luck.
-    if echo.send_run(edit @controller, edit link, @layout, count)?.turned_at != count {
-      return none
-    }
-
-    []
-  }
-
-  // Frames go no farther than has been weighed, unless it's a break or the tail that stops them.
-  tail = @layout.modules.size
-  is_cut_short = heard.ends_in_silence or stages.size < count
-  if is_cut_short and stages.size < tail {
-    stages.extend(trial.estimate_rest(edit @controller, edit link, @layout, stages.size))
-  }
-
-  farthest = if is_cut_short { stages.size } else { tail }
-
-  // If the trouble has passed, the reach is left to agree with the report.
-  if not stages.any(stage => stage.is_noisy()) { return none }
-
-  given_up = noise.section_to_give_up(stages)
-  @reach = if given_up is some(section) { section - 1 } else { farthest }
-  given_up
 }
 
 fn Bus.report_on(edit self, walk: Walk) -> Report {

@@ -22,7 +22,9 @@ pub data Stage {
   is_guess: Bool = false,
 }
 
-pub fn Stage.is_noisy(self) -> Bool { not @is_guess and (@outbound < 1.0 or @returning < 1.0) }
+pub fn Stage.loses_probes(self) -> Bool { @outbound < 1.0 or @returning < 1.0 }
+
+pub fn Stage.is_shown_to_be_noisy(self) -> Bool { @loses_probes() and not @is_guess }
 
 // Returns the section to turn frames around ahead of, if there is one. Each choice has to be
 // clearly better than the last, so that light noise just ahead of heavy noise isn't named in its
@@ -31,14 +33,14 @@ pub fn section_to_give_up(stages: [Stage]) -> Int? {
   // It's never the lead-in, and never a section that wasn't shown to do damage.
   claim if result is some(section) {
     2 <= section <= stages.size
-      and stages[section - 1].is_noisy()
+      and stages[section - 1].loses_probes()
       and not stages[section - 1].is_guess
   }
 
   samples = expected_samples(stages)
   var given_up: Int? = none, to_beat = samples[stages.size]
   for index, stage in reverse stages {
-    if index > 0 and stage.is_noisy() and samples[index] > clear_gain * to_beat {
+    if index > 0 and stage.is_shown_to_be_noisy() and samples[index] > clear_gain * to_beat {
       given_up = index + 1
       to_beat = samples[index]
     }

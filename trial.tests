@@ -13,7 +13,9 @@ test "a trial counts its own probes, against the wires that damaged them" {
   section = each(1, 3, 5)
   cable.set_condition(section, :noisy(1200))
   stages = measure(edit controller, edit cable, five_layout(), 5) else panic("it was abandoned")
-  for index, stage in stages { expect stage.is_noisy() == (index + 1 == section) }
+  for index, stage in stages {
+    expect stage.is_shown_to_be_noisy() == (index + 1 == section)
+  }
 
   // That noise damages 22% of probes in each direction.
   expect 0.74 < stages[section - 1].outbound < 0.82 and 0.74 < stages[section - 1].returning < 0.82
