@@ -85,3 +85,7 @@ fn unharmed(bits: Int, share: F64) -> F64 { share.pow(F64(bits) / F64(probe_bits
 // The share of probes that are left unharmed by noise that this many bits get through at these
 // odds.
 pub fn probe_share(bits: Int, odds: F64) -> F64 { odds.pow(F64(probe_bits) / F64(bits)) }
+
+// A counter may also have counted a few frames that damage sent past their reach. The share is
+// never quite 0, since a window is shorter than a probe, and may get through where no probe does.
+pub fn share_unharmed(damaged: u32, sent: Int) -> F64 { F64(max(sent - damaged, 1)) / F64(sent) }

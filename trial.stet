@@ -1,6 +1,6 @@
-// Measures the noise on each section. It only sends probes, so it uses up no latched samples.
+// Measures the noise on each section by the modules' counters. It only sends probes, so it uses up
+// no latched samples.
 import ./controller { Answer, Controller, Walk }
-import ./echo
 import ./frame { Position, Status }
 import ./layout { Layout }
 import ./link { Link }
@@ -83,65 +83,16 @@ pub fn measure(
   for errors in tally.update(after, lead_in_errors) {
     // Damage to a header can send a probe farther than it was meant to go.
     edit stage = stages.get(errors.section - 1) else continue
-    stage.outbound = share_unharmed(errors.outbound, trial_size + failed_reads[errors.section - 1])
-    stage.returning = share_unharmed(errors.returning, trial_size)
+    stage.outbound =
+      noise.share_unharmed(errors.outbound, trial_size + failed_reads[errors.section - 1])
+    stage.returning = noise.share_unharmed(errors.returning, trial_size)
   }
 
   stages
 }
-
-// Estimates the stages behind the `heard` modules from echoes, as far as the tail or a section that
-// swallows most probes. Their modules are taken to have windows.
-pub fn estimate_rest(
-  edit controller: Controller,
-  edit link: any Link,
-  layout: Layout,
-  heard: Size,
-) -> List<Stage> {
-  require heard < layout.modules.size
-  claim controller.assignments == old controller.assignments
-  claim heard + result.size <= layout.modules.size
-
-  // A module that was only heard by luck may not give its counter, and then echoes have to do.
-  before = return_errors(edit controller, edit link, layout, heard)
-  first = echo.send_run(edit controller, edit link, layout, heard + 1) else return []
-  after = return_errors(edit controller, edit link, layout, heard)
-  errors = if before is some(earlier) and after is some(later) { later -% earlier } else { 0 }
-
-  var near = echo.send_run(edit controller, edit link, layout, heard) else return []
-  var stages = List<Stage>(), fewest = near.echoes
-  for far in echo.search(edit controller, edit link, layout, first) {
-    invariant heard + stages.size <= layout.modules.size
-
-    // Only the first section has a counter that can be read.
-    counted = if near.reach == heard { errors } else { 0 }
-    is_guess = counted == 0 and not echo.shows_noise(edit controller, edit link, layout, near, far)
-
-    // The loss is split evenly among the wires. The counter may show that its own is worse.
-    odds = if far.echoes < fewest { F64(far.echoes) / F64(fewest) } else { 1.0 }
-    share = noise.probe_share(echo.bits * (far.reach - near.reach), odds)
-    for index in heard + stages.size..far.reach {
-      stages.push(Stage {
-        outbound: share,
-        returning: min(share, share_unharmed(counted, first.sent)),
-        channels: if index < far.turned_at { layout.modules[index].channels } else { none },
-        is_guess,
-      })
-    }
-
-    fewest = min(fewest, far.echoes)
-    near = far
-  }
-
-  stages
-}
-
-// A counter may also have counted a few frames that damage sent past their reach. The share is
-// never quite 0, since a window is shorter than a probe, and may get through where no probe does.
-fn share_unharmed(damaged: u32, sent: Int) -> F64 { F64(max(sent - damaged, 1)) / F64(sent) }
 
 // Reads the counter of returning frames at a position, where 0 is the vessel.
-fn return_errors(
+pub fn read_return_errors(
   edit controller: Controller,
   edit link: any Link,
   layout: Layout,

@@ -2,6 +2,7 @@
 // rule, a step at a time.
 import ./controller { Controller, Walk }
 import ./echo
+import ./estimate
 import ./frame { Position }
 import ./layout { Layout }
 import ./link { Link }
@@ -75,7 +76,7 @@ fn measure(
     // Only a break or the tail is behind these, and either turns frames around by itself.
     some(counted) if not heard.ends_in_silence => Measured { stages: counted, farthest: tail }
     some(counted) => {
-      rest = trial.estimate_rest(edit controller, edit link, layout, last_heard)
+      rest = estimate.stages_behind(edit controller, edit link, layout, last_heard)
       Measured.up_to_last(counted + rest)
     }
 
@@ -84,7 +85,7 @@ fn measure(
     none => {
       run = try echo.send_run(edit controller, edit link, layout, last_heard)
       if run.turned_at != last_heard { return none }
-      Measured.up_to_last(trial.estimate_rest(edit controller, edit link, layout, 0))
+      Measured.up_to_last(estimate.stages_behind(edit controller, edit link, layout, 0))
     }
   }
 }
