@@ -20,6 +20,12 @@ pub data Answer { reached: Size, status: Status, bytes: List<u8> }
 // A frame that's lost has whatever came back in its place.
 pub type Reply = answered(Answer) | lost(Loss, List<u8>)
 
+// Whether a frame that's being repeated is to be sent again.
+pub type Next = again | stop
+
+// The first answer to a frame, and how many times the frame was sent in vain before that.
+pub data Heard { answer: Answer, failures: Int }
+
 // The modules that could be reached, nearest first. If `ends_in_silence`, the last of them senses
 // another, from which little or nothing comes back intact.
 pub data Walk { statuses: List<Status>, ends_in_silence: Bool }
@@ -42,7 +48,7 @@ pub type Controller {
   pub readonly assignments: ProofOnly<List<Header>> = proof_only([]),
 }
   claim every method { @attempts == old @attempts }
-  claim every method except [send, ask] { @assignments == old @assignments }
+  claim every method except [send, repeat, insist, ask] { @assignments == old @assignments }
 
 pub fn Controller.new(attempts: Attempts) -> Controller {
   claim result.assignments.is_empty()
@@ -139,7 +145,51 @@ fn match_reply(request: [u8], take reply: List<u8>) -> Reply {
   :answered(Answer { reached, status, bytes: reply })
 }
 
-// Sends a frame that has no windows, until it's answered, the carrier goes or the attempts run out.
+// Sends a frame that has no windows this many times, and hands each reply to `next`, which may stop
+// it. It also stops if the carrier goes. Returns how many times the frame was sent.
+pub fn Controller.repeat(
+  edit self,
+  edit link: any Link,
+  header: Header,
+  times: Int,
+  next: fn(take Reply) -> Next,
+) -> Int {
+  require times >= 0
+
+  for sent in 0..times {
+    if not link.has_carrier() { return sent }
+    if next(@send(edit link, header, 0)) is :stop { return sent + 1 }
+  }
+
+  times
+}
+
+// Repeats a frame until it's answered, the carrier goes or the tries run out.
+pub fn Controller.insist(
+  edit self,
+  edit link: any Link,
+  header: Header,
+  tries: Attempts,
+) -> Heard? {
+  claim if header.command is :probe(_) { @assignments == old @assignments }
+
+  var first: Answer? = none, failures = 0
+  _ = @repeat(edit link, header, tries, reply => {
+    invariant if (old link).clean_chain() is not none and header.reach >= 1 { failures == 0 }
+
+    if take reply is :answered(answer) {
+      first = answer
+      return :stop
+    }
+
+    failures += 1
+    :again
+  })
+
+  Heard { answer: try first, failures }
+}
+
+// Insists on a frame for the usual number of attempts.
 pub fn Controller.ask(edit self, edit link: any Link, header: Header) -> Answer? {
   claim if result is some(answer) { is_answer_to(header, 0, answer) }
   claim if (old link).clean_chain() is not none and header.reach >= 1 {
@@ -158,12 +208,8 @@ pub fn Controller.ask(edit self, edit link: any Link, header: Header) -> Answer?
       }
   }
 
-  for _ in 0..@attempts {
-    if not link.has_carrier() { break }
-    if @send(edit link, header, 0) is :answered(answer) { return answer }
-  }
-
-  none
+  heard = try @insist(edit link, header, @attempts)
+  heard.answer
 }
 
 // Uses all of the attempts on one probe, unless the carrier goes, to see how many get through.
@@ -181,22 +227,25 @@ fn Controller.poll(edit self, edit link: any Link, layout: u32, reach: Size) -> 
 
   probe = @next_probe(layout, reach)
   var answers = 0, latest: Answer? = none
-  for sent in 0..@attempts {
+  spec var sent = 0
+  _ = @repeat(edit link, probe, @attempts, reply => {
     // On a clean chain, every attempt so far has been answered.
     invariant answers <= sent
       and if (old link).clean_chain() is some(chain) {
-        link.clean_chain() == chain and match latest {
+        match latest {
           some(answer) => answers == sent and is_answer_from(chain, reach, answer)
           none => sent == 0
         }
       }
 
-    if not link.has_carrier() { break }
-    if take @send(edit link, probe, 0) is :answered(answer) {
+    spec sent += 1
+    if take reply is :answered(answer) {
       answers += 1
       latest = answer
     }
-  }
+
+    :again
+  })
 
   Poll { answers, latest }
 }

@@ -89,3 +89,14 @@ test "a survey only walks twice if its own probes met damage" {
   _ = controller.survey(edit link, 0)
   expect link.frames_left == -1 - (7 + 6) - 6
 }
+
+test "a frame is repeated until it's been sent enough, it's told to stop or the carrier goes" {
+  var controller = Controller.new(1), cable = five_modules()
+  expect controller.repeat(edit cable, header, 7, _ => :again) == 7
+  expect controller.repeat(edit cable, header, 7, _ => :stop) == 1
+
+  // The lead-in breaks during the third frame.
+  cable.set_condition(1, :breaking(2 * 70 + 10))
+  expect controller.repeat(edit cable, header, 7, _ => :again) == 3
+  expect controller.repeat(edit cable, header, 7, _ => :again) == 0
+}

@@ -32,26 +32,27 @@ pub fn send_run(
   edit link: any Link,
   layout: Layout,
   reach: Size,
-  sent: Size = run_size,
+  size: Size = run_size,
 ) -> Run? {
   claim controller.assignments == old controller.assignments
   claim if result is some(run) { run.reach == reach }
 
-  if reach == 0 { return Run { reach, sent, echoes: sent, turned_at: 0 } }
+  if reach == 0 { return Run { reach, sent: size, echoes: size, turned_at: 0 } }
   probe = controller.next_probe(layout.id, reach)
   header = probe.encode()
   var hops = List<u16>(), unanswered = 0
-  for _ in 0..sent {
-    if unanswered > sent / 2 or not link.has_carrier() { return none }
-    bytes = match take controller.send(edit link, probe, 0) {
+  sent = controller.repeat(edit link, probe, size, reply => {
+    bytes = match take reply {
       :answered(answer) => answer.bytes
-      :lost(_, reply) => reply
+      :lost(_, returned) => returned
     }
 
     if bytes.is_empty() { unanswered += 1 }
     if bytes.slice(hops_size, header_size) == header[hops_size..] { hops.push(frame.hops(bytes)) }
-  }
+    if unanswered > size / 2 { :stop } else { :again }
+  })
 
+  if sent < size { return none }
   turned_at: Size = hops.sorted().get(hops.size / 2) else reach
   Run { reach, sent, echoes: hops.size, turned_at }
 }

@@ -1,6 +1,6 @@
 // Measures the noise on each section by the modules' counters. It only sends probes, so it uses up
 // no latched samples.
-import ./controller { Answer, Controller, Walk }
+import ./controller { Controller, Walk }
 import ./frame { Position, Status }
 import ./layout { Layout }
 import ./link { Link }
@@ -27,11 +27,12 @@ pub fn walk_on(
   if not walk.ends_in_silence { return walk }
   var statuses = take walk.statuses
   for position in statuses.size + 1..=layout.modules.size {
-    (answer, _) = insist(edit controller, edit link, layout, position, hearing_tries)
+    probe = controller.next_probe(layout.id, position)
+    heard = controller.insist(edit link, probe, hearing_tries)
       else return Walk { statuses, ends_in_silence: true }
 
-    if answer.reached != position { break }
-    statuses.push(answer.status)
+    if heard.answer.reached != position { break }
+    statuses.push(heard.answer.status)
   }
 
   Walk { statuses, ends_in_silence: false }
@@ -61,10 +62,7 @@ pub fn measure(
 
   var tally = Tally.new(before.reversed(), controller.return_errors)
   probe = controller.next_probe(layout.id, reach)
-  for _ in 0..trial_size {
-    if not link.has_carrier() { return none }
-    _ = controller.send(edit link, probe, 0)
-  }
+  if controller.repeat(edit link, probe, trial_size, _ => :again) < trial_size { return none }
 
   lead_in_errors = controller.return_errors
   for position in 1..=reach {
@@ -110,26 +108,7 @@ fn read_status(
   layout: Layout,
   position: Position,
 ) -> (Status, Size)? {
-  (answer, failures) = try insist(edit controller, edit link, layout, position, reading_tries)
-  if answer.reached == position { (answer.status, failures) } else { none }
-}
-
-// Probes a module until something answers, the carrier goes or the tries run out. An answer comes
-// with the number of probes that failed.
-fn insist(
-  edit controller: Controller,
-  edit link: any Link,
-  layout: Layout,
-  position: Position,
-  tries: Size,
-) -> (Answer, Size)? {
-  claim controller.assignments == old controller.assignments
-
   probe = controller.next_probe(layout.id, position)
-  for failures in 0..tries {
-    if not link.has_carrier() { break }
-    if controller.send(edit link, probe, 0) is :answered(answer) { return (answer, failures) }
-  }
-
-  none
+  heard = try controller.insist(edit link, probe, reading_tries)
+  if heard.answer.reached == position { (heard.answer.status, heard.failures) } else { none }
 }
