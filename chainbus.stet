@@ -7,7 +7,7 @@
 pub module
 
 import ./cable
-import ./controller { Controller, Walk }
+import ./controller { Controller }
 import ./frame { Command, Header, Status }
 import ./layout { Layout }
 import ./link
@@ -17,6 +17,7 @@ import ./section
 import ./sensor
 import ./tally { Tally }
 import ./turning
+import ./walk { Walk }
 import ./window
 
 pub type Burst = cable.Burst
@@ -129,7 +130,7 @@ pub fn Bus.discover(edit link: any Link, up_to: Position? = none, attempts: Atte
   }
 
   var controller = Controller.new(attempts)
-  walk = controller.walk(edit link, 0, up_to else frame.max_reach)
+  walk = Walk.along(edit controller, edit link, 0, up_to else frame.max_reach)
   if walk.statuses.size > frame.max_modules { fail :too_many_modules }
   if walk.ends_in_silence { fail :silent(walk.statuses.size + 1) }
   if walk.statuses.is_empty() { fail :no_modules }
@@ -181,7 +182,7 @@ pub fn Bus.inspect(edit self, edit link: any Link) -> Report {
     link.clean_chain() == chain and result.describes(chain, @modules())
   }
 
-  @report_on(@controller.survey(edit link, @layout.id))
+  @report_on(Walk.survey(edit @controller, edit link, @layout.id))
 }
 
 // Inspects the cable, and then gets as many samples flowing as it can. Modules that have lost their
@@ -205,7 +206,7 @@ pub fn Bus.recover(edit self, edit link: any Link) -> Report {
   // A section that's said to be given up is the one just behind the turning point.
   claim if result.given_up_for_noise is some(section) { 2 <= section and @reach == section - 1 }
 
-  walk = @controller.survey(edit link, @layout.id)
+  walk = Walk.survey(edit @controller, edit link, @layout.id)
   var found = @report_on(walk)
   found.without_window.retain(position => not @assign(edit link, position, restores: true))
 

@@ -26,21 +26,13 @@ pub type Next = again | stop
 // The first answer to a frame, and how many times the frame was sent in vain before that.
 pub data Heard { answer: Answer, failures: Int }
 
-// The modules that could be reached, nearest first. If `ends_in_silence`, the last of them senses
-// another, from which little or nothing comes back intact.
-pub data Walk { statuses: List<Status>, ends_in_silence: Bool }
-
 // How many of a probe's attempts were answered, and the last of those answers.
-data Poll { answers: Int, latest: Answer? } where answers >= 0
-
-// How often the two ends of a section are polled to see if it's at fault. If that's too few to
-// tell, the noise ahead of it is losing seven probes in eight.
-const max_polls = 8
+pub data Poll { answers: Int, latest: Answer? } where answers >= 0
 
 pub type Controller {
-  attempts: Attempts,
+  pub readonly attempts: Attempts,
   sequence: u64 = 0,
-  // Whether any reply has been damaged since the last survey began.
+  // Whether any reply has been damaged since `forget_damage`.
   pub readonly has_seen_damage: Bool = false,
   // How many replies were damaged on the lead-in, where there's no module to count them. It wraps.
   pub readonly return_errors: u32 = 0,
@@ -55,6 +47,8 @@ pub fn Controller.new(attempts: Attempts) -> Controller {
 
   Controller { attempts }
 }
+
+pub fn Controller.forget_damage(edit self) { @has_seen_damage = false }
 
 // Sends one frame, once.
 pub fn Controller.send(edit self, edit link: any Link, header: Header, body_size: Size) -> Reply {
@@ -122,13 +116,6 @@ pub spec fn is_answer_from(chain: [Identity], reach: Int, answer: Answer) -> Boo
   1 <= answer.reached
     and answer.reached == min(reach, chain.size)
     and answer.status.identity == chain[answer.reached - 1]
-}
-
-// Whether a walk found the modules of a clean chain, as far as it was asked to go, and no others.
-pub spec fn Walk.finds(self, chain: [Identity], up_to: Int) -> Bool {
-  not @ends_in_silence
-    and @statuses.size == min(chain.size, up_to)
-    and every i, status in @statuses { status.identity == chain[i] }
 }
 
 fn match_reply(request: [u8], take reply: List<u8>) -> Reply {
@@ -213,7 +200,7 @@ pub fn Controller.ask(edit self, edit link: any Link, header: Header) -> Answer?
 }
 
 // Uses all of the attempts on one probe, unless the carrier goes, to see how many get through.
-fn Controller.poll(edit self, edit link: any Link, layout: u32, reach: Size) -> Poll {
+pub fn Controller.poll(edit self, edit link: any Link, layout_id: u32, reach: Size) -> Poll {
   require 1 <= reach <= frame.max_reach
   claim result.answers <= @attempts
   claim if (old link).clean_chain() is not none { @has_seen_damage == old @has_seen_damage }
@@ -225,7 +212,7 @@ fn Controller.poll(edit self, edit link: any Link, layout: u32, reach: Size) -> 
     }
   }
 
-  probe = @next_probe(layout, reach)
+  probe = @next_probe(layout_id, reach)
   var answers = 0, latest: Answer? = none
   spec var sent = 0
   _ = @repeat(edit link, probe, @attempts, reply => {
@@ -250,172 +237,9 @@ fn Controller.poll(edit self, edit link: any Link, layout: u32, reach: Size) -> 
   Poll { answers, latest }
 }
 
-pub fn Controller.next_probe(edit self, layout: u32, reach: Size) -> Header {
+pub fn Controller.next_probe(edit self, layout_id: u32, reach: Size) -> Header {
   require reach <= frame.max_reach
 
   @sequence = @sequence +% 1
-  Header { reach: u16(reach), layout, command: :probe(@sequence) }
-}
-
-// Walks the whole chain. A walk reads the near counters before it sends the far probes, so if any
-// of those were damaged, it takes a second walk to see where.
-pub fn Controller.survey(edit self, edit link: any Link, layout: u32) -> Walk {
-  claim if (old link).clean_chain() is some(chain) {
-    link.clean_chain() == chain and result.finds(chain, 65_535) and not @has_seen_damage
-  }
-
-  @has_seen_damage = false
-  first = @walk(edit link, layout, frame.max_reach)
-  if @has_seen_damage { @walk(edit link, layout, frame.max_reach) } else { first }
-}
-
-// Probes one position farther each time, until the chain ends or `up_to` modules have answered.
-pub fn Controller.walk(edit self, edit link: any Link, layout: u32, up_to: Size) -> Walk {
-  require up_to <= frame.max_reach
-  claim if (old link).clean_chain() is not none { @has_seen_damage == old @has_seen_damage }
-  claim if (old link).clean_chain() is some(chain) {
-    link.clean_chain() == chain and result.finds(chain, up_to)
-  }
-
-  var found = Walk { statuses: [], ends_in_silence: false }
-  for reach in 1..=up_to {
-    // On a clean chain, each probe so far has found one more module.
-    invariant found.statuses.size == reach - 1
-      and if (old link).clean_chain() is some(chain) {
-        link.clean_chain() == chain and found.finds(chain, reach - 1)
-      }
-
-    probe = @next_probe(layout, reach)
-    match @ask(edit link, probe) {
-      some(answer) => note(edit found.statuses, answer)
-      none => found = @back_off(edit link, layout, take found.statuses)
-    }
-
-    if found.statuses.size < reach { break }
-  }
-
-  found
-}
-
-// Takes a walk as far as it can go, after a probe for the module behind those `passed` got nothing.
-// The fault may be among those modules: it may have just come up, or be noise that let the earlier
-// probes through by luck.
-fn Controller.back_off(
-  edit self,
-  edit link: any Link,
-  layout: u32,
-  take passed: List<Status>,
-) -> Walk {
-  require passed.size < frame.max_reach
-  claim result.statuses.size <= (old passed).size + 1
-  claim if (old link).clean_chain() is not none { @has_seen_damage == old @has_seen_damage }
-
-  // Whatever became of that probe, a chain that's clean by now is found as it is, with no silence.
-  claim if (old link).clean_chain() is some(chain)
-      and every i in 0..min(passed.size, chain.size) { passed[i].identity == chain[i] } {
-    link.clean_chain() == chain and result.finds(chain, passed.size + 1)
-  }
-
-  var statuses = take passed
-  (section, answers_ahead) = @worst_section(edit link, layout, statuses)
-
-  // The fault may have passed during that search, or have turned out to be a clean break.
-  again = @poll(edit link, layout, statuses.size + 1)
-  if again.answers > answers_ahead / 2 and again.latest is some(answer) {
-    note(edit statuses, answer)
-    return Walk { statuses, ends_in_silence: false }
-  }
-
-  // The module ahead of the section is read last, since it has been counting those probes' errors.
-  statuses.truncate(section - 1)
-  if section > 1 and @ask(edit link, @next_probe(layout, section - 1)) is some(answer) {
-    note(edit statuses, answer)
-  }
-
-  if not link.has_carrier() { return Walk { statuses: [], ends_in_silence: false } }
-  Walk { ends_in_silence: statuses.size == section - 1, statuses }
-}
-
-// Returns the section that loses the most probes on their way to the module behind those `passed`,
-// and how many the module ahead of that section answers. Behind noise, chance alone makes a sound
-// section seem to lose some, so only one that's shown to be at fault counts.
-fn Controller.worst_section(
-  edit self,
-  edit link: any Link,
-  layout: u32,
-  passed: [Status],
-) -> (Size, Int) {
-  require passed.size < frame.max_reach
-  claim 1 <= result.0 <= passed.size + 1 and result.1 <= @attempts
-  claim if (old link).clean_chain() is not none { @has_seen_damage == old @has_seen_damage }
-  claim if (old link).clean_chain() is some(chain) { link.clean_chain() == chain }
-
-  unheard = passed.size + 1
-  var worst = (unheard, 0), most_lost = 0, behind = Poll { answers: 0, latest: none }
-  for section in reverse 2..unheard + 1 {
-    ahead = @poll(edit link, layout, section - 1)
-    lost = ahead.answers - behind.answers
-    if lost > most_lost and @is_at_fault(edit link, layout, passed, section, ahead, behind) {
-      worst = (section, ahead.answers)
-      most_lost = lost
-    }
-
-    // The nearer sections don't lose more than this between them.
-    if @attempts - ahead.answers <= most_lost { return worst }
-    behind = ahead
-  }
-
-  // Nothing but the lead-in can have lost the first module's probes.
-  (1, @attempts)
-}
-
-// Whether polls of the modules at the two ends of a section show that it isn't sound. Either one of
-// them has counted damage on it since the walk passed, or the one ahead answers `attempts` times
-// while the one behind answers at most a sixteenth as often. With 64 attempts, chance does that
-// less than once in 10^16.
-fn Controller.is_at_fault(
-  edit self,
-  edit link: any Link,
-  layout: u32,
-  passed: [Status],
-  section: Size,
-  take ahead: Poll,
-  take behind: Poll,
-) -> Bool {
-  require 2 <= section <= frame.max_reach
-  claim if (old link).clean_chain() is not none { @has_seen_damage == old @has_seen_damage }
-  claim if (old link).clean_chain() is some(chain) { link.clean_chain() == chain }
-
-  var answers_ahead = i128(0), answers_behind = i128(0)
-  for _ in 0..max_polls {
-    if ahead.has_counted(passed, section - 1, status => status.return_errors)
-        or behind.has_counted(passed, section, status => status.outbound_errors) {
-      return true
-    }
-
-    answers_ahead += ahead.answers
-    answers_behind += behind.answers
-    if answers_behind > answers_ahead / 16 { return false }
-    if answers_ahead >= @attempts { return true }
-    behind = @poll(edit link, layout, section)
-    ahead = @poll(edit link, layout, section - 1)
-  }
-
-  false
-}
-
-// Whether a poll heard the module at a position, with a counter higher than when the walk passed.
-fn Poll.has_counted(self, passed: [Status], position: Size, counter: fn(Status) -> u32) -> Bool {
-  @latest is some(answer)
-    and answer.reached == position
-    and passed.get(position - 1) is some(before)
-    and counter(answer.status) > counter(before)
-}
-
-// Makes the module that answered the last in the list.
-fn note(edit statuses: List<Status>, answer: Answer) {
-  require 1 <= answer.reached <= statuses.size + 1
-
-  statuses.truncate(answer.reached - 1)
-  statuses.push(answer.status)
+  Header { reach: u16(reach), layout: layout_id, command: :probe(@sequence) }
 }

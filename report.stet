@@ -1,7 +1,7 @@
 // What an inspection says about a cable, worked out from the statuses that a walk collected.
-import ./controller { Walk }
 import ./frame { Identity }
 import ./tally { SectionErrors }
+import ./walk { Walk }
 
 // A module, and where it is.
 pub data Station { position: Int, identity: Identity }

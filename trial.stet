@@ -1,42 +1,19 @@
 // Measures the noise on each section by the modules' counters. It only sends probes, so it uses up
 // no latched samples.
-import ./controller { Controller, Walk }
+import ./controller { Controller }
 import ./frame { Position, Status }
 import ./layout { Layout }
 import ./link { Link }
 import ./noise { Stage }
 import ./tally { Tally }
+import ./walk
 
 // How many probes are sent to measure noise. It puts an estimate within a few percent.
 const trial_size = 1024
 
-// How often a module that a walk didn't hear is probed. One that has been heard is probed far more
-// often before it's given up, since it may have been heard by luck.
-const hearing_tries = 256
-const reading_tries = 16 * hearing_tries
-
-// Carries on from a walk that noise may have stopped, as far as the layout goes.
-pub fn walk_on(
-  edit controller: Controller,
-  edit link: any Link,
-  layout: Layout,
-  take walk: Walk,
-) -> Walk {
-  claim controller.assignments == old controller.assignments
-
-  if not walk.ends_in_silence { return walk }
-  var statuses = take walk.statuses
-  for position in statuses.size + 1..=layout.modules.size {
-    probe = controller.next_probe(layout.id, position)
-    heard = controller.insist(edit link, probe, hearing_tries)
-      else return Walk { statuses, ends_in_silence: true }
-
-    if heard.answer.reached != position { break }
-    statuses.push(heard.answer.status)
-  }
-
-  Walk { statuses, ends_in_silence: false }
-}
+// How often a module is probed for its counters. That's far more often than a walk tries, since the
+// module may have been heard by luck.
+const reading_tries = 16 * walk.hearing_tries
 
 // Returns the first `count` sections and their modules, or none if one of those can no longer be
 // heard. The modules' counters say how many of a run of probes each wire damaged.

@@ -1,6 +1,6 @@
 // Chooses the module at which a recovery has frames turned around. `choose` follows the README's
 // rule, a step at a time.
-import ./controller { Controller, Walk }
+import ./controller { Controller }
 import ./echo
 import ./estimate
 import ./frame { Position }
@@ -8,6 +8,7 @@ import ./layout { Layout }
 import ./link { Link }
 import ./noise { Stage }
 import ./trial
+import ./walk { Walk }
 
 pub data TurningPoint {
   reach: Position,
@@ -70,7 +71,7 @@ fn measure(
   claim controller.assignments == old controller.assignments
 
   tail = layout.modules.size
-  heard = trial.walk_on(edit controller, edit link, layout, walk)
+  heard = walk.carry_on(edit controller, edit link, layout.id, tail)
   last_heard = min(heard.statuses.size, tail)
   match take trial.measure(edit controller, edit link, layout, last_heard) {
     // Only a break or the tail is behind these, and either turns frames around by itself.
