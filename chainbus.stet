@@ -208,7 +208,7 @@ pub fn Bus.recover(edit self, edit link: any Link) -> Report {
 
   walk = Walk.survey(edit @controller, edit link, @layout.id)
   var found = @report_on(walk)
-  found.without_window.retain(position => not @assign(edit link, position, restores: true))
+  found.without_window.retain(position => not @restore(edit link, position))
 
   chosen = turning.choose(edit @controller, edit link, @layout, walk)
   @reach = chosen.reach
@@ -267,7 +267,8 @@ pub fn Bus.accept(edit self, edit link: any Link, position: Int) fails NotAccept
     fail :wrong_channels(Station { position, identity: found }, listed.channels)
   }
 
-  if not @offer(edit link, position, found, restores: true) { fail :not_assigned(position) }
+  restore = Command.restore(found, @layout.start(position))
+  if not @offer(edit link, position, restore) { fail :not_assigned(position) }
   @layout.edit_value(layout => layout.replace(position, found))
 }
 
@@ -283,11 +284,12 @@ fn Bus.report_on(edit self, walk: Walk) -> Report {
   Report.of(@layout.modules, walk, @tally.update(walk.statuses, @controller.return_errors))
 }
 
-// Returns whether the module that's listed at a position took its window.
-fn Bus.assign(edit self, edit link: any Link, position: Position, restores: Bool = false) -> Bool {
+// Gives the listed module its window afresh, so that it drops its latched samples. Returns whether
+// it took the window.
+fn Bus.assign(edit self, edit link: any Link, position: Position) -> Bool {
   require position <= @layout.modules.size
   claim every sent in @controller.assignments {
-    (sent.command is :restore(_, _)) == restores or (old @controller.assignments).has(sent)
+    sent.command is :assign(_, _) or (old @controller.assignments).has(sent)
   }
 
   claim if (old link).clean_chain() is some(chain) {
@@ -296,24 +298,33 @@ fn Bus.assign(edit self, edit link: any Link, position: Position, restores: Bool
       and result == (chain.get(position - 1) == @layout.modules[position - 1])
   }
 
-  @offer(edit link, position, @layout.modules[position - 1], restores)
+  @offer(edit link, position, :assign(@layout.modules[position - 1], @layout.start(position)))
 }
 
-// Returns whether this module took the window at a position. A reply can only be intact if the
-// frame was intact as it passed the module, so there's no separate acknowledgment.
-fn Bus.offer(
-  edit self,
-  edit link: any Link,
-  position: Position,
-  identity: Identity,
-  restores: Bool,
-) -> Bool {
+// Gives the listed module its window back, and leaves it its latched samples. Returns whether it
+// took the window.
+fn Bus.restore(edit self, edit link: any Link, position: Position) -> Bool {
   require position <= @layout.modules.size
-  proved require identity.channels == @layout.modules[position - 1].channels
+  claim every sent in @controller.assignments {
+    sent.command is :restore(_, _) or (old @controller.assignments).has(sent)
+  }
 
-  offset = @layout.start(position)
-  command: Command = if restores { :restore(identity, offset) } else { :assign(identity, offset) }
+  claim if (old link).clean_chain() is some(chain) {
+    link.clean_chain() == chain
+      and @controller.has_seen_damage == old @controller.has_seen_damage
+      and result == (chain.get(position - 1) == @layout.modules[position - 1])
+  }
+
+  @offer(edit link, position, :restore(@layout.modules[position - 1], @layout.start(position)))
+}
+
+// Returns whether the module that a command names took the window at this position. A reply can
+// only be intact if the frame was intact as it passed the module, so there's no separate
+// acknowledgment.
+fn Bus.offer(edit self, edit link: any Link, position: Position, command: Command) -> Bool {
+  proved require @layout.agrees_with(Header { reach: u16(position), layout: @layout.id, command })
+
   header = Header { reach: u16(position), layout: @layout.id, command }
   answer = @controller.ask(edit link, header) else return false
-  answer.reached == position and answer.status.identity == identity
+  answer.reached == position and answer.status.identity == command.recipient()
 }

@@ -47,7 +47,7 @@ test "an assignment isn't acknowledged by a stranger, or by its module from the 
     cable.set_condition(3, :broken)
   }
 
-  expect not bus.assign(edit cable, 3)
+  expect not bus.assign(edit cable, 3) and not bus.restore(edit cable, 3)
 }
 
 // Answers as a chain of this many modules would, without taking the time to simulate each hop.

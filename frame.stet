@@ -39,6 +39,11 @@ pub data Identity { serial: u32, channels: Channels }
 // Both `assign` and `restore` give a module a window, but only `assign` drops what it has latched.
 pub type Command = probe(u64) | assign(Identity, Offset) | collect(u64) | restore(Identity, Offset)
 
+// The module that a command gives a window to, if it gives one.
+pub fn Command.recipient(self) -> Identity? {
+  if self is :assign(identity, _) | :restore(identity, _) { identity } else { none }
+}
+
 pub data Header { reach: u16, layout: u32, command: Command }
 
 // The counters are of frames that arrived damaged since the module was powered up. They wrap.
