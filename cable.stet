@@ -83,7 +83,7 @@ pub Cable is Link {
 
     // Each module reads one buffer and writes the other. When a frame ends, they all let go of what
     // they hold, so the last burst can grow to the size of the frame.
-    var bytes = List.filled(request.size + max_held, u8(0)), spare = copy bytes, start = 0
+    var bytes = List.filled(request.size + max_held, u8(0)), scratch = copy bytes, start = 0
 
     // The index of the farthest module that the frame has got to.
     spec var front = 0
@@ -120,7 +120,7 @@ pub Cable is Link {
         edit @modules,
         edit @sections,
         edit bytes,
-        edit spare,
+        edit scratch,
         size,
         is_last,
         proof_only(request),
@@ -131,7 +131,7 @@ pub Cable is Link {
         edit @modules,
         edit @sections,
         edit bytes,
-        edit spare,
+        edit scratch,
         turned_size,
         is_last,
         turn,
@@ -155,7 +155,7 @@ fn carry_out(
   edit modules: [Module],
   edit sections: [Section],
   edit bytes: List<u8>,
-  edit spare: List<u8>,
+  edit scratch: List<u8>,
   burst_size: Size,
   is_last: Bool,
   request: ProofOnly<List<u8>>,
@@ -207,13 +207,13 @@ fn carry_out(
     spec arrived = modules[index].arrived() + bytes[..size]
     spec left = modules[index].left()
 
-    sent = step_out(edit modules[index], has_carrier, bytes[..size], edit spare, is_last)
+    sent = step_out(edit modules[index], has_carrier, bytes[..size], edit scratch, is_last)
     size = sent.size
     proof if is_watched {
-      one_hop_on(request, arrived, left + spare[..size], index, is_last)
+      one_hop_on(request, arrived, left + scratch[..size], index, is_last)
     }
 
-    swap(edit bytes, edit spare)
+    swap(edit bytes, edit scratch)
     if sent.route is not :onward { return (index, size) }
     index += 1
   }
@@ -265,7 +265,7 @@ fn carry_back(
   edit modules: [Module],
   edit sections: [Section],
   edit bytes: List<u8>,
-  edit spare: List<u8>,
+  edit scratch: List<u8>,
   burst_size: Size,
   is_last: Bool,
   turn: Size,
@@ -316,8 +316,8 @@ fn carry_back(
       }
     }
 
-    size = step_back(edit modules[index], bytes[..size], edit spare, is_last)
-    swap(edit bytes, edit spare)
+    size = step_back(edit modules[index], bytes[..size], edit scratch, is_last)
+    swap(edit bytes, edit scratch)
     size = sections[index].carry(:returning, edit bytes[..size])
   }
 

@@ -50,7 +50,8 @@ pub type ErrorSpacing = section.ErrorSpacing
 pub type DiscoveryFailed =
   // There's no carrier on the lead-in.
   | no_modules
-  // This section has a carrier, but little or nothing comes back intact through it.
+  // Probes stopped coming back intact, and this section is shown to be at fault. As with
+  // `Fault.silent`, it has a carrier, and may be just one of many lightly noisy sections.
   | silent(Int)
   // The module at this position was found, and then didn't take its window.
   | not_assigned(Int)

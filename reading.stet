@@ -91,7 +91,7 @@ pub fn Reading.get(self, position: Position, channel: Size) -> Sample? {
   window.sample(@window(position), channel)
 }
 
-// One entry for each hydrophone that was discovered, nearest first, and none for an absent one.
+// One entry for each hydrophone of the listed modules, nearest first, and none for an absent one.
 pub fn Reading.samples(self) -> List<Sample?> {
   claim result.size == channels_in(@layout.modules)
   claim @is_listed(result, @layout.modules.size)
@@ -111,7 +111,7 @@ pub fn Reading.samples(self) -> List<Sample?> {
   samples
 }
 
-// The positions of the modules that were discovered, and sent no samples for this tick.
+// The positions of the listed modules that sent no samples for this tick.
 pub fn Reading.absent(self) -> List<Position> {
   claim every position: Position {
     result.has(position) == (position <= @layout.modules.size and not @is_delivered(position))

@@ -9,7 +9,9 @@ pub data Station { position: Int, identity: Identity }
 pub type Fault =
   // This section has no carrier. It has parted, or the module behind it is dead.
   | broken(Int)
-  // This section has a carrier, but little or nothing comes back intact through it.
+  // Probes stopped coming back intact, and this section, which has a carrier, is shown to be at
+  // fault. It may swallow every frame, or be just one of many lightly noisy sections that stop
+  // probes between them.
   | silent(Int)
   // The module at this position isn't the one that's listed there. Accept it, or discover again.
   // One that's past the end of the list can only be discovered.
@@ -56,38 +58,34 @@ Report is Shown {
   }
 }
 
-internal fn Report.of(
-  discovered: [Identity],
-  walk: Walk,
-  take errors: List<SectionErrors>,
-) -> Report {
+internal fn Report.of(listed: [Identity], walk: Walk, take errors: List<SectionErrors>) -> Report {
   // If the walk found just the modules that are ahead of a break, the report names the last of
   // them.
   spec count = walk.statuses.size
-  claim if count < discovered.size
+  claim if count < listed.size
       and not walk.ends_in_silence
-      and every i, status in walk.statuses { status.identity == discovered[i] } {
+      and every i, status in walk.statuses { status.identity == listed[i] } {
     result.fault == :broken(count + 1) and match result.last_reachable {
-      some(last) => last.position == count and count >= 1 and last.identity == discovered[count - 1]
+      some(last) => last.position == count and count >= 1 and last.identity == listed[count - 1]
       none => count == 0
     }
   }
 
   claim every chain: List<Identity> {
-    if chain.size <= 65_534 and walk.finds(chain, 65_535) { result.describes(chain, discovered) }
+    if chain.size <= 65_534 and walk.finds(chain, 65_535) { result.describes(chain, listed) }
   }
 
-  // Only a module that's where it was discovered or accepted is ever to be given its window back.
+  // Only a module that's where it's listed is ever to be given its window back.
   claim every position in result.without_window {
-    1 <= position <= min(count, discovered.size)
-      and walk.statuses[position - 1].identity == discovered[position - 1]
+    1 <= position <= min(count, listed.size)
+      and walk.statuses[position - 1].identity == listed[position - 1]
   }
 
   claim result.errors == errors and result.given_up_for_noise is none
 
   var without_window = List<Int>()
   for index, status in walk.statuses {
-    if discovered.get(index) == status.identity and not status.has_window {
+    if listed.get(index) == status.identity and not status.has_window {
       without_window.push(index + 1)
     }
   }
@@ -96,39 +94,39 @@ internal fn Report.of(
     last_reachable: walk.statuses.last().map(last => {
       Station { position: walk.statuses.size, identity: last.identity }
     }),
-    fault: nearest_fault(discovered, walk),
+    fault: nearest_fault(listed, walk),
     errors,
     without_window,
   }
 }
 
-fn nearest_fault(discovered: [Identity], walk: Walk) -> Fault? {
+fn nearest_fault(listed: [Identity], walk: Walk) -> Fault? {
   for index, status in walk.statuses {
-    if discovered.get(index) != status.identity { return :changed(index + 1) }
+    if listed.get(index) != status.identity { return :changed(index + 1) }
   }
 
   reached = walk.statuses.size
   if walk.ends_in_silence { return :silent(reached + 1) }
-  if reached < discovered.size { :broken(reached + 1) } else { none }
+  if reached < listed.size { :broken(reached + 1) } else { none }
 }
 
 // Whether a report is right about a cable that's sound as far as these modules go. It names the
-// last of them, and if that's short of the tail that was discovered, the break just behind it.
-pub spec fn Report.describes(self, chain: [Identity], discovered: [Identity]) -> Bool {
+// last of them, and if that's short of the last one that's listed, the break just behind it.
+pub spec fn Report.describes(self, chain: [Identity], listed: [Identity]) -> Bool {
   names_the_last = match @last_reachable {
     some(last) => last.position == chain.size and last.identity == chain.last()
     none => chain.is_empty()
   }
 
   names_the_last
-    and if chain == discovered {
+    and if chain == listed {
       @fault is none
-    } else if chain.is_prefix_of(discovered) {
+    } else if chain.is_prefix_of(listed) {
       @fault is some(:broken(section)) and section == chain.size + 1
     } else {
       @fault is some(:changed(position))
         and 1 <= position <= chain.size
-        and chain[..position - 1].is_prefix_of(discovered)
-        and not chain[..position].is_prefix_of(discovered)
+        and chain[..position - 1].is_prefix_of(listed)
+        and not chain[..position].is_prefix_of(listed)
     }
 }
