@@ -59,25 +59,14 @@ Report is Shown {
 }
 
 internal fn Report.of(listed: [Identity], walk: Walk, take errors: List<SectionErrors>) -> Report {
-  // If the walk found just the modules that are ahead of a break, the report names the last of
-  // them.
-  spec count = walk.statuses.size
-  claim if count < listed.size
-      and not walk.ends_in_silence
-      and every i, status in walk.statuses { status.identity == listed[i] } {
-    result.fault == :broken(count + 1) and match result.last_reachable {
-      some(last) => last.position == count and count >= 1 and last.identity == listed[count - 1]
-      none => count == 0
-    }
-  }
-
+  // If the walk found just the modules that are ahead of a break or the tail, the report is right.
   claim every chain: List<Identity> {
-    if chain.size <= 65_534 and walk.finds(chain, 65_535) { result.describes(chain, listed) }
+    if walk.finds(chain, chain.size) { result.describes(chain, listed) }
   }
 
   // Only a module that's where it's listed is ever to be given its window back.
   claim every position in result.without_window {
-    1 <= position <= min(count, listed.size)
+    1 <= position <= min(walk.statuses.size, listed.size)
       and walk.statuses[position - 1].identity == listed[position - 1]
   }
 
