@@ -8,8 +8,9 @@
 
 must only panic explicitly
 
-import crc { Crc }
+import crc
 import ./frame { Channels }
+import ./proofs/crc_start
 
 const sample_size = 3
 
@@ -118,48 +119,11 @@ pub proof fn a_seal_names_its_module(bytes: [u8], label: Label, serial: u32) {
   require has_seal(bytes, label), serial != label.serial
   claim not has_seal(bytes, Label { ..label, serial })
 
-  starts_stay_apart(label.serial, serial, label.encode())
-  starts_stay_apart(
+  // The two checksums differ after the label, and so they still do after the samples.
+  crc_start.starts_stay_apart(label.serial, serial, label.encode())
+  crc_start.starts_stay_apart(
     crc.crc32c_of(label.serial, label.encode()),
     crc.crc32c_of(serial, label.encode()),
     bytes[..bytes.size - 5],
   )
-}
-
-proof fn starts_stay_apart(one: u32, other: u32, bytes: [u8]) {
-  require one != other
-  claim crc.crc32c_of(one, bytes) != crc.crc32c_of(other, bytes)
-
-  registers_stay_apart(~one, ~other, bytes, bytes.size)
-}
-
-const polynomial: u32 = 0x82f6_3b78
-
-proof fn registers_stay_apart(one: u32, other: u32, bytes: [u8], count: Int) {
-  require one != other, 0 <= count <= bytes.size
-  decreases count
-  claim Crc.register_after(one, polynomial, bytes, count)
-    != Crc.register_after(other, polynomial, bytes, count)
-
-  if count > 0 {
-    registers_stay_apart(one, other, bytes, count - 1)
-    shifts_stay_apart(
-      Crc.register_after(one, polynomial, bytes, count - 1) ^ u32(bytes[count - 1]),
-      Crc.register_after(other, polynomial, bytes, count - 1) ^ u32(bytes[count - 1]),
-      8,
-    )
-  }
-}
-
-proof fn shifts_stay_apart(one: u32, other: u32, count: Int) {
-  require one != other, count >= 0
-  decreases count
-  claim Crc.shift_bits(one, polynomial, count) != Crc.shift_bits(other, polynomial, count)
-
-  if count > 0 {
-    shifts_stay_apart(one, other, count - 1)
-    spec a = Crc.shift_bits(one, polynomial, count - 1)
-    spec b = Crc.shift_bits(other, polynomial, count - 1)
-    prove a == b or Crc.shift_one_bit(a, polynomial) != Crc.shift_one_bit(b, polynomial) by bits
-  }
 }
