@@ -1,7 +1,5 @@
 import crc
-import ./helpers { FailingCable, Replay, Shape, identities, sound }
-
-fn five_modules() -> Cable { Cable.new(identities([1, 2, 3, 4, 5])) }
+import ./helpers { FailingCable, Replay, Shape, five_modules, identities, sound }
 
 test "discovery finds the order, whatever the serial numbers are" (modules: [Identity; 5]) {
   var cable = Cable.new(modules)
@@ -23,14 +21,14 @@ test "discovery stops at a break, and refuses a silent section unless it's told 
 
 test "discovery fails if a module is lost before it has its window" {
   condition = each(Condition.broken, :silent)
-  var link = FailingCable { cable: five_modules(), frames_left: 6, section: 4, condition }
+  var link = FailingCable { cable: five_modules(), fails_after: 6, section: 4, condition }
   expect Bus.discover(edit link) fails :not_assigned(4)
 }
 
 test "a discovery that fails halfway leaves the old bus with gaps, and no wrong samples" {
   var cable = five_modules(), bus = Bus.discover(edit cable)
   cable.replace(1, Identity { serial: 9, channels: 16 })
-  var link = FailingCable { cable, frames_left: 6, section: 4, condition: :broken }
+  var link = FailingCable { cable, fails_after: 6, section: 4, condition: :broken }
   expect Bus.discover(edit link) fails :not_assigned(4)
   link.cable.set_condition(4, :sound)
   expect bus.listen(edit link.cable, 1).absent() == [1, 2, 3]
@@ -218,8 +216,8 @@ test "a break that cuts a probe's only attempt short is a break, and not a silen
 
 test "a silence that has passed isn't blamed on a sound section, or on one past the tail" {
   var cable = five_modules(), bus = Bus.discover(edit cable)
-  (frames_left, lasts) = each((3, 64), (5, 64), (4, 110))
-  var link = FailingCable { cable, frames_left, section: 2, condition: :silent, lasts }
+  (fails_after, lasts) = each((3, 64), (5, 64), (4, 110))
+  var link = FailingCable { cable, fails_after, section: 2, condition: :silent, lasts }
   expect "{bus.recover(edit link)}" == "the last reachable module is 5 (serial 105)"
   expect bus.listen(edit link.cable, 1).absent().is_empty()
 }
@@ -390,7 +388,7 @@ test "a probe that's damaged into asking for the latched tick doesn't use its sa
 test "recovery says which modules it couldn't give a window" {
   var cable = five_modules(), bus = Bus.discover(edit cable)
   for position in [2, 4] { cable.replace(position, bus.modules()[position - 1]) }
-  var link = FailingCable { cable, frames_left: 6, section: 3, condition: :broken }
+  var link = FailingCable { cable, fails_after: 6, section: 3, condition: :broken }
   expect bus.recover(edit link).without_window == [4]
 }
 

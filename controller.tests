@@ -1,10 +1,7 @@
 import crc
-import ./cable { Cable }
-import ./helpers { Replay, identities }
+import ./helpers { Replay, five_modules }
 
 const header = Header { reach: 2, layout: 1, command: :probe(5) }
-
-fn five_modules() -> Cable { Cable.new(identities([1, 2, 3, 4, 5])) }
 
 fn real_reply() -> List<u8> {
   var cable = five_modules(), reply = List<u8>()

@@ -13,6 +13,9 @@ pub fn identities(shape: [Channels]) -> List<Identity> {
   List.filled_by(shape.size, index => Identity { serial: u32(101 + index), channels: shape[index] })
 }
 
+// A cable whose module at position n has n channels.
+pub fn five_modules() -> Cable { Cable.new(identities([1, 2, 3, 4, 5])) }
+
 // A sample that's different for each tick and hydrophone, and uses all 24 bits.
 pub fn sound(tick: u64, position: Int, channel: Int) -> Sample {
   Sample(
@@ -20,23 +23,36 @@ pub fn sound(tick: u64, position: Int, channel: Int) -> Sample {
   )
 }
 
-// A cable in which a section fails just before a given frame is sent, counting from 0. If it only
-// `lasts` for so many frames, the section is sound again after those.
+// A cable that counts the frames that it's sent.
+pub data CountingCable { cable: Cable, frames: Size = 0 }
+
+pub CountingCable is Link {
+  fn has_carrier(self) -> Bool { @cable.has_carrier() }
+
+  fn exchange(edit self, request: [u8], edit reply: List<u8>) {
+    @frames += 1
+    @cable.exchange(request, edit reply)
+  }
+}
+
+// A cable in which a section fails after the first `fails_after` frames. If that only `lasts` for
+// so many frames, the section is sound again after those.
 pub data FailingCable {
   cable: Cable,
-  frames_left: Int,
+  fails_after: Size,
   section: Position,
   condition: Condition,
   lasts: Size? = none,
+  frames: Size = 0,
 }
 
 pub FailingCable is Link {
   fn has_carrier(self) -> Bool { @cable.has_carrier() }
 
   fn exchange(edit self, request: [u8], edit reply: List<u8>) {
-    if @frames_left == 0 { @cable.set_condition(@section, @condition) }
-    if @lasts == -@frames_left { @cable.set_condition(@section, :sound) }
-    @frames_left -= 1
+    if @frames == @fails_after { @cable.set_condition(@section, @condition) }
+    if @lasts == @frames - @fails_after { @cable.set_condition(@section, :sound) }
+    @frames += 1
     @cable.exchange(request, edit reply)
   }
 }

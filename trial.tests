@@ -1,10 +1,7 @@
-import ./cable { Cable }
-import ./helpers { FailingCable, identities }
+import ./helpers { FailingCable, five_modules, identities }
 import ./section { Condition }
 
 fn five_layout() -> Layout { Layout.new(identities([1, 2, 3, 4, 5])) }
-
-fn five_modules() -> Cable { Cable.new(five_layout().modules) }
 
 test "a trial counts its own probes, against the wires that damaged them" {
   var cable = five_modules(), controller = Controller.new(1)
@@ -23,7 +20,7 @@ test "a trial counts its own probes, against the wires that damaged them" {
 
 test "a trial is abandoned if the cable fails while it's going on" {
   (section, condition) = (each(1, 4), each(Condition.broken, :silent))
-  var link = FailingCable { cable: five_modules(), frames_left: each(0, 500), section, condition }
+  var link = FailingCable { cable: five_modules(), fails_after: each(0, 500), section, condition }
   var controller = Controller.new(1)
   expect measure(edit controller, edit link, five_layout(), 5) is none
 }

@@ -1,9 +1,6 @@
-import ./cable { Cable }
 import ./frame { Header }
-import ./helpers { FailingCable, Replay, identities }
+import ./helpers { CountingCable, FailingCable, Replay, five_modules }
 import ./section { Condition }
-
-fn five_modules() -> Cable { Cable.new(identities([1, 2, 3, 4, 5])) }
 
 fn Walk.serials(self) -> List<Int> { @statuses.map(status => Int(status.identity.serial)) }
 
@@ -16,7 +13,7 @@ test "a walk finds the modules in order, as far as it's asked to go" {
 test "a walk ends just before a fault, even one that comes up as it goes" {
   section = each(1..=5)
   condition = each(Condition.broken, :silent, :breaking(3), :breaking(20), :breaking(50))
-  var link = FailingCable { cable: five_modules(), frames_left: each(0..5), section, condition }
+  var link = FailingCable { cable: five_modules(), fails_after: each(0..5), section, condition }
   var controller = Controller.new(each(1, 2))
   walk = Walk.along(edit controller, edit link, 0, 99)
   expect walk.serials() == [101, 102, 103, 104][..section - 1]
@@ -24,11 +21,11 @@ test "a walk ends just before a fault, even one that comes up as it goes" {
 }
 
 test "no time is spent waiting on a lead-in that has no carrier" {
-  var link = FailingCable { cable: five_modules(), frames_left: 2, section: 1, condition: :broken }
+  var link = FailingCable { cable: five_modules(), fails_after: 2, section: 1, condition: :broken }
   var controller = Controller.new(64)
   expect Walk.along(edit controller, edit link, 0, 99)
     == Walk { statuses: [], ends_in_silence: false }
-  expect link.frames_left == -1
+  expect link.frames == 3
 }
 
 test "a late answer to one walk's probe isn't believed by the next" {
@@ -43,12 +40,11 @@ test "a late answer to one walk's probe isn't believed by the next" {
 }
 
 test "a survey only walks twice if its own probes met damage" {
-  // This link counts frames down from -1, so its section never fails.
-  var link = FailingCable { cable: five_modules(), frames_left: -1, section: 1, condition: :sound }
+  var link = CountingCable { cable: five_modules() }
   var controller = Controller.new(2)
   link.cable.set_condition(3, :glitch(:outbound, 200))
   _ = Walk.survey(edit controller, edit link, 0)
-  expect link.frames_left == -1 - (7 + 6)
+  expect link.frames == 7 + 6
   _ = Walk.survey(edit controller, edit link, 0)
-  expect link.frames_left == -1 - (7 + 6) - 6
+  expect link.frames == 7 + 6 + 6
 }

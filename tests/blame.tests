@@ -17,7 +17,7 @@ fn names(report: Report, fault: Fault) -> Bool {
 // Has a section fail for a run of frames during a recovery. It's either missed or named exactly.
 fn check_outage(section: Place, condition: Condition, first: Size, lasts: Size, attempts: Int) {
   var cable = Cable.new(identities([1; size])), bus = Bus.discover(edit cable, attempts: attempts)
-  var link = FailingCable { cable, frames_left: first, section, condition, lasts }
+  var link = FailingCable { cable, fails_after: first, section, condition, lasts }
   report = bus.recover(edit link)
   is_break = condition is :broken | :breaking(_)
   if report.fault is none {
@@ -92,7 +92,7 @@ test "that holds at every level of noise" {
 test "noise doesn't put an outage that has passed on a sound section" {
   var cable = Cable.new(identities([1; long_size]), seed: u64(each(0..20)))
   cable.set_condition(2, :noisy(each(700, 800, 900, 1000)))
-  var link = FailingCable { cable, frames_left: 20, section: 4, condition: :silent, lasts: 70 }
+  var link = FailingCable { cable, fails_after: 20, section: 4, condition: :silent, lasts: 70 }
   bus = Bus.discover(edit link) catch failure {
     expect failure == :silent(2)
     return

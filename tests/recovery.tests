@@ -1,6 +1,6 @@
 // What recovery does about noise. test/noisy_survey.stet does the same at full size.
 import chainbus { Bus, Cable, Channels, Condition, Identity }
-import /helpers { FailingCable, identities, sound }
+import /helpers { CountingCable, identities, sound }
 
 type Survey { cable: Cable, bus: Bus, tick: u64 = 0 }
 
@@ -133,8 +133,9 @@ test "a recovery that meets no damage sends a probe for each module, and one mor
   survey.cable.set_condition(4, :noisy(600))
   _ = survey.bus.recover(edit survey.cable)
   _ = survey.listen(10)
-  var link = FailingCable { cable: survey.cable, frames_left: 0, section: 4, condition: :sound }
-  expect not survey.bus.recover(edit link).errors.is_empty() and link.frames_left == -6
+  survey.cable.set_condition(4, :sound)
+  var link = CountingCable { cable: survey.cable }
+  expect not survey.bus.recover(edit link).errors.is_empty() and link.frames == 6
 }
 
 test "measuring noise uses up no latched samples, whatever their tick" {

@@ -2,7 +2,7 @@
 import chainbus {
   Bus, Cable, Channels, Condition, Direction, Identity, NotAccepted, Report, SectionErrors, Station,
 }
-import /helpers { FailingCable, identities, sound }
+import /helpers { CountingCable, identities, sound }
 
 const originals: List<Int> = [101, 102, 103, 104, 105]
 
@@ -134,11 +134,10 @@ test "accepting the listed module only gives it its window back, if it has lost 
   if has_restarted { survey.plug(3, 103) }
   survey.latch(1)
 
-  // This link counts frames down from -1, so its section never fails.
-  var link = FailingCable { cable: survey.cable, frames_left: -1, section: 1, condition: :sound }
+  var link = CountingCable { cable: survey.cable }
   survey.bus.accept(edit link, 3)
   survey.cable = link.cable
-  expect link.frames_left == -1 - if has_restarted { 2 } else { 1 }
+  expect link.frames == if has_restarted { 2 } else { 1 }
   expect survey.serials() == originals and survey.collect(1) == []
 }
 
