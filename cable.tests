@@ -1,6 +1,7 @@
 import crc
 import ./frame { Channels, Header, Status }
-import ./helpers { Shape, identities }
+import ./helpers { Shape }
+import ./tests/fixtures { identities }
 
 type SmallBurst = Int where 1 <= it <= 70
 

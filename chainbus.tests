@@ -1,5 +1,6 @@
 import crc
-import ./helpers { FailingCable, Replay, Shape, five_modules, identities, sound }
+import ./helpers { FailingCable, Replay, Shape, five_modules }
+import ./tests/fixtures { identities, signal }
 
 test "discovery finds the order, whatever the serial numbers are" (modules: [Identity; 5]) {
   var cable = Cable.new(modules)
@@ -80,14 +81,14 @@ test "the last module of the longest chain is accepted" {
 // Latches and collects a tick, and checks every sample that's said to be present.
 fn Bus.listen(edit self, edit cable: Cable, tick: u64, stalled: Int = 0) -> Reading {
   cable.latch(tick, (position, channel) => {
-    if position == stalled { none } else { sound(tick, position, channel) }
+    if position == stalled { none } else { signal(tick, position, channel) }
   })
 
   reading = @collect(edit cable, tick)
   var expected = List<Sample?>()
   for index, identity in @modules() {
     for channel in 0..identity.channels {
-      expected.push(if reading.has(index + 1) { sound(tick, index + 1, channel) } else { none })
+      expected.push(if reading.has(index + 1) { signal(tick, index + 1, channel) } else { none })
       expect reading.get(index + 1, channel) == expected[expected.size - 1]
     }
   }
@@ -139,7 +140,7 @@ test "a frame that brings no window home has no samples" {
 
 test "a late reply isn't taken for the next tick's" {
   var cable = five_modules(), bus = Bus.discover(edit cable), late = Replay { bytes: [] }
-  cable.latch(1, (position, channel) => sound(1, position, channel))
+  cable.latch(1, (position, channel) => signal(1, position, channel))
   header = Header { reach: 5, layout: bus.layout.id, command: :collect(1) }
   cable.exchange(frame.blank(header, bus.layout.body_size()), edit late.bytes)
   expect bus.collect(edit late, 1).absent().is_empty()
@@ -368,10 +369,10 @@ test "recovery gives a restarted module its window, but not a stranger" {
 test "recovery leaves a restarted module the samples that it has latched since" {
   var cable = five_modules(), bus = Bus.discover(edit cable)
   cable.replace(2, bus.modules()[1])
-  cable.latch(1, (position, channel) => sound(1, position, channel))
+  cable.latch(1, (position, channel) => signal(1, position, channel))
   _ = bus.recover(edit cable)
   reading = bus.collect(edit cable, 1)
-  expect reading.absent().is_empty() and reading.get(2, 1) == sound(1, 2, 1)
+  expect reading.absent().is_empty() and reading.get(2, 1) == signal(1, 2, 1)
 }
 
 test "a probe that's damaged into asking for the latched tick doesn't use its samples up" {
@@ -379,7 +380,7 @@ test "a probe that's damaged into asking for the latched tick doesn't use its sa
 
   // Discovery sent six probes, so the next is number 7.
   tick = u64(7)
-  cable.latch(tick, (position, channel) => sound(tick, position, channel))
+  cable.latch(tick, (position, channel) => signal(tick, position, channel))
   cable.set_condition(1, :glitch(:outbound, 8 * 4 + 1))
   expect bus.recover(edit cable).errors == [errors_on(1, 1, 0)]
   expect bus.collect(edit cable, tick).absent().is_empty()

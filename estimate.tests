@@ -1,4 +1,4 @@
-import ./helpers { identities }
+import ./tests/fixtures { identities }
 
 fn run(reach: Size, echoes: Size) -> Run { Run { reach, sent: 1000, echoes, turned_at: reach } }
 

@@ -1,27 +1,15 @@
 import random
 import ./cable { Cable }
-import ./frame { Channels, Identity, Position }
+import ./frame { Channels, Position }
 import ./link { Link }
 import ./section { Condition, Direction }
-import ./window { Sample }
+import ./tests/fixtures { identities }
 
 // The channels of each module in a short cable.
 pub type Shape = List<Channels> where 1 <= it.size <= 6
 
-// The module at position n has the serial number 100 + n.
-pub fn identities(shape: [Channels]) -> List<Identity> {
-  List.filled_by(shape.size, index => Identity { serial: u32(101 + index), channels: shape[index] })
-}
-
 // A cable whose module at position n has n channels.
 pub fn five_modules() -> Cable { Cable.new(identities([1, 2, 3, 4, 5])) }
-
-// A sample that's different for each tick and hydrophone, and uses all 24 bits.
-pub fn sound(tick: u64, position: Int, channel: Int) -> Sample {
-  Sample(
-    (Int(tick % 1000) * 1_000_003 + position * 70_001 + channel * 300_007) % (1 << 24) - (1 << 23)
-  )
-}
 
 // A cable that counts the frames that it's sent.
 pub data CountingCable { cable: Cable, frames: Size = 0 }

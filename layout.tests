@@ -1,4 +1,4 @@
-import ./helpers { identities }
+import ./tests/fixtures { identities }
 
 test "windows are packed in order" {
   layout = Layout.new(identities([1, 16, 2]))

@@ -1,4 +1,5 @@
-import ./helpers { FailingCable, five_modules, identities }
+import ./helpers { FailingCable, five_modules }
+import ./tests/fixtures { identities }
 import ./section { Condition }
 
 fn five_layout() -> Layout { Layout.new(identities([1, 2, 3, 4, 5])) }

@@ -14,15 +14,15 @@ fn read_settings() -> Settings? {
   }
 }
 
-fn sound(tick: Int, position: Int, channel: Int) -> Sample {
+fn signal(tick: Int, position: Int, channel: Int) -> Sample {
   Sample((tick * 4099 + position * 16 + channel) % (1 << 24) - (1 << 23))
 }
 
 fn collect_all(edit bus: Bus, edit cable: Cable, settings: Settings) {
   for tick in 0..settings.ticks {
-    cable.latch(u64(tick), (position, channel) => sound(tick, position, channel))
+    cable.latch(u64(tick), (position, channel) => signal(tick, position, channel))
     for index, sample in bus.collect(edit cable, u64(tick)).samples() {
-      expected = sound(tick, index / settings.channels + 1, index % settings.channels)
+      expected = signal(tick, index / settings.channels + 1, index % settings.channels)
       if sample != expected { panic("a sample is wrong") }
     }
   }

@@ -2,7 +2,8 @@
 // must never name a sound one.
 import chainbus { Bus, Cable, Condition, Direction, Fault, Report }
 import random
-import /helpers { FailingCable, NoisyWire, identities }
+import /helpers { FailingCable, NoisyWire }
+import ./fixtures { identities }
 
 const size = 5
 

@@ -1,46 +1,26 @@
 // What recovery does about noise. test/noisy_survey.stet does the same at full size.
-import chainbus { Bus, Cable, Channels, Condition, Identity }
-import /helpers { CountingCable, identities, sound }
-
-type Survey { cable: Cable, bus: Bus, tick: u64 = 0 }
-
-fn Survey.new(shape: [Channels], seed: u64 = 0) -> Survey {
-  var cable = Cable.new(identities(shape), seed: seed)
-  bus = Bus.discover(edit cable)
-  Survey { cable, bus }
-}
-
-// Returns how many samples are delivered in this many ticks.
-fn Survey.listen(edit self, ticks: Int) -> Int {
-  var delivered = 0
-  for _ in 0..ticks {
-    @tick += 1
-    tick = @tick
-    @cable.latch(tick, (position, channel) => sound(tick, position, channel))
-    delivered += @bus.collect(edit @cable, tick).samples().count(sample => sample is not none)
-  }
-
-  delivered
-}
+import chainbus { Channels, Condition }
+import /helpers { CountingCable }
+import ./fixtures { Survey }
 
 test "a noisy section is given up until it's repaired, and a break behind it is still named" {
   var survey = Survey.new([8; 40], u64(each(0..5)))
   survey.cable.set_condition(31, :noisy(600))
   survey.cable.set_condition(38, :broken)
-  report = survey.bus.recover(edit survey.cable)
+  report = survey.recover()
   expect report.given_up_for_noise == 31
   expect "{report}".starts_with(
     "the last reachable module is 37 (serial 137); section 38 is broken"
       + "; section 31 is given up for noise; section 31 damaged "
   )
 
-  expect survey.listen(10) == 10 * 30 * 8
-  expect survey.bus.inspect(edit survey.cable).given_up_for_noise is none
-  expect survey.bus.recover(edit survey.cable).given_up_for_noise == 31
+  expect survey.count_samples(10) == 10 * 30 * 8
+  expect survey.inspect().given_up_for_noise is none
+  expect survey.recover().given_up_for_noise == 31
 
   for section in [31, 38] { survey.cable.set_condition(section, :sound) }
-  expect survey.bus.recover(edit survey.cable).given_up_for_noise is none
-  expect survey.listen(10) == 10 * 40 * 8
+  expect survey.recover().given_up_for_noise is none
+  expect survey.count_samples(10) == 10 * 40 * 8
 }
 
 test "noise is given up ahead of a silent section, and behind a noisy lead-in" {
@@ -48,7 +28,7 @@ test "noise is given up ahead of a silent section, and behind a noisy lead-in" {
   (section, condition) = each((38, Condition.silent), (1, Condition.noisy(2000)))
   survey.cable.set_condition(section, condition)
   survey.cable.set_condition(31, :noisy(1200))
-  report = survey.bus.recover(edit survey.cable)
+  report = survey.recover()
   expect report.given_up_for_noise == 31 and survey.bus.reach == 30
   expect report.fault == if condition is :silent { :silent(38) } else { none }
 }
@@ -58,15 +38,15 @@ test "noise that stops a walk is gone through, as far as a real silence" {
   section = each(1, 4)
   survey.cable.set_condition(section, :noisy(450))
   survey.cable.set_condition(38, :silent)
-  report = survey.bus.recover(edit survey.cable)
+  report = survey.recover()
   expect report.fault == :silent(section) and report.given_up_for_noise is none
-  expect survey.bus.reach == 37 and survey.listen(50) > 50 * 40 * 8 / 4
+  expect survey.bus.reach == 37 and survey.count_samples(50) > 50 * 40 * 8 / 4
 }
 
 test "when two noisy sections stop a walk between them, the right one is given up" {
   var survey = Survey.new([8; 40], u64(each(0..5)))
   for section in [each(1, 4), 31] { survey.cable.set_condition(section, :noisy(520)) }
-  expect survey.bus.recover(edit survey.cable).given_up_for_noise == 31 and survey.bus.reach == 30
+  expect survey.recover().given_up_for_noise == 31 and survey.bus.reach == 30
 }
 
 test "noise that no probe gets through is weighed too, though it's called a silence" {
@@ -76,18 +56,22 @@ test "noise that no probe gets through is weighed too, though it's called a sile
 
   survey.cable.set_condition(section, :noisy(spacing))
   survey.cable.set_condition(broken, :broken)
-  report = survey.bus.recover(edit survey.cable)
+  report = survey.recover()
   expect report.fault == :silent(section) and report.last_reachable?.position == section - 1
   expect report.given_up_for_noise == if given_up { some(section) } else { none }
   turned = 50 * 8 * (section - 1)
-  expect if given_up { survey.listen(50) == turned } else { survey.listen(50) > 2 * turned }
+  expect if given_up {
+    survey.count_samples(50) == turned
+  } else {
+    survey.count_samples(50) > 2 * turned
+  }
 }
 
 test "a section that swallows frames isn't said to be noisy, even behind one that is" {
   var survey = Survey.new([8; 40])
   survey.cable.set_condition(2, :noisy(each(3000, 10_000)))
   survey.cable.set_condition(30, :silent)
-  report = survey.bus.recover(edit survey.cable)
+  report = survey.recover()
   expect report.fault == :silent(30) and report.given_up_for_noise is none
   expect survey.bus.reach == 29
 }
@@ -95,18 +79,15 @@ test "a section that swallows frames isn't said to be noisy, even behind one tha
 test "a noisy lead-in is never given up" {
   var survey = Survey.new([8; 5])
   survey.cable.set_condition(1, :noisy(each(20, 300, 600, 5000)))
-  expect survey.bus.recover(edit survey.cable).given_up_for_noise is none and survey.bus.reach == 5
+  expect survey.recover().given_up_for_noise is none and survey.bus.reach == 5
 }
 
 test "it isn't worth going through noise for modules that won't be heard" {
   var survey = Survey.new([8; 20])
   survey.cable.set_condition(5, :noisy(600))
-  expect survey.bus.recover(edit survey.cable).given_up_for_noise is none
-  for position in 6..=20 {
-    survey.cable.replace(position, Identity { serial: 9, channels: 8 })
-  }
-
-  report = survey.bus.recover(edit survey.cable)
+  expect survey.recover().given_up_for_noise is none
+  for position in 6..=20 { survey.plug(position, 9) }
+  report = survey.recover()
   expect report.given_up_for_noise == 5 and report.fault == :changed(6)
 }
 
@@ -117,9 +98,9 @@ test "recovery does about as well as the better of turning and going through" {
   section = each(2, 8, 14, 20)
   var survey = Survey.new(shape)
   survey.cable.set_condition(section, :noisy(each(250, 400, 600, 1500, 6000)))
-  through = survey.listen(300)
+  through = survey.count_samples(300)
   turned = 300 * shape[..section - 1].sum()
-  report = survey.bus.recover(edit survey.cable)
+  report = survey.recover()
   expect survey.bus.reach == (report.given_up_for_noise else 31) - 1
   if report.given_up_for_noise is some(given_up) {
     expect given_up == section and turned >= through
@@ -131,8 +112,8 @@ test "recovery does about as well as the better of turning and going through" {
 test "a recovery that meets no damage sends a probe for each module, and one more" {
   var survey = Survey.new([8; 5])
   survey.cable.set_condition(4, :noisy(600))
-  _ = survey.bus.recover(edit survey.cable)
-  _ = survey.listen(10)
+  _ = survey.recover()
+  _ = survey.count_samples(10)
   survey.cable.set_condition(4, :sound)
   var link = CountingCable { cable: survey.cable }
   expect not survey.bus.recover(edit link).errors.is_empty() and link.frames == 6
@@ -141,11 +122,11 @@ test "a recovery that meets no damage sends a probe for each module, and one mor
 test "measuring noise uses up no latched samples, whatever their tick" {
   var survey = Survey.new([8; 5])
   tick = u64(each(0..40))
-  survey.cable.latch(tick, (position, channel) => sound(tick, position, channel))
+  survey.latch(tick)
   survey.cable.set_condition(1, :noisy(600))
-  _ = survey.bus.recover(edit survey.cable)
+  _ = survey.recover()
   survey.cable.set_condition(1, :sound)
-  expect survey.bus.collect(edit survey.cable, tick).absent().is_empty()
+  expect survey.collect(tick).absent().is_empty()
 }
 
 // Noise this heavy spoils every window of 8 channels, though it may spare a header or two. At a
@@ -157,7 +138,7 @@ fn check_ruinous_noise(section: Int, spacing: Ruinous, light: Int, seed: u64) {
   var survey = Survey.new([8; 6], seed)
   survey.cable.set_condition(light, :noisy(30_000))
   survey.cable.set_condition(section, :noisy(spacing))
-  report = survey.bus.recover(edit survey.cable)
+  report = survey.recover()
   expect report.given_up_for_noise == section and survey.bus.reach == section - 1
 }
 
@@ -179,7 +160,7 @@ test "a sound section between two very noisy ones isn't named" {
   var survey = Survey.new([8; 40], u64(each(0..30)))
   survey.cable.set_condition(2, :noisy(300))
   survey.cable.set_condition(30, :noisy(20))
-  report = survey.bus.recover(edit survey.cable)
+  report = survey.recover()
   expect report.fault is some(:silent(2 | 30)) and report.given_up_for_noise is none | some(2 | 30)
 }
 
@@ -200,7 +181,7 @@ fn give_up_among(troubles: [(Place, Trouble)], seed: u64) -> Int? {
     survey.cable.set_condition(section, conditions[section - 1])
   }
 
-  report = survey.bus.recover(edit survey.cable)
+  report = survey.recover()
   if report.fault is some(:silent(section)) { expect conditions[section - 1] is not :sound }
   section = try report.given_up_for_noise
   expect conditions[section - 1] is :noisy(_)
@@ -227,7 +208,7 @@ test "ruinous noise is found behind a noisy lead-in, whether or not its module c
 test "noise that's spread too thinly to be located still counts against going through it" {
   var survey = Survey.new([8; 60], u64(each(0..3)))
   for section in 1..=60 { survey.cable.set_condition(section, :noisy(2500)) }
-  expect survey.bus.recover(edit survey.cable).given_up_for_noise is some(5..=14)
+  expect survey.recover().given_up_for_noise is some(5..=14)
 }
 
 // A recovery turns frames ahead of a fault, and then a nearer section turns noisy. A second
@@ -236,18 +217,19 @@ test "noise that's spread too thinly to be located still counts against going th
 fn check_second_recovery(near: Int, spacing: Int, at_far: Condition, seed: u64) {
   var survey = Survey.new([8; 24], seed)
   survey.cable.set_condition(20, at_far)
-  _ = survey.bus.recover(edit survey.cable)
+  _ = survey.recover()
   expect survey.bus.reach == 19
 
   survey.cable.set_condition(near, :noisy(spacing))
   var before = copy survey
-  _ = survey.bus.recover(edit survey.cable)
+  _ = survey.recover()
   expect survey.bus.reach == 19
-    or (survey.bus.reach == near - 1 and 3 * survey.listen(200) > 2 * before.listen(200))
+    or (survey.bus.reach == near - 1
+      and 3 * survey.count_samples(200) > 2 * before.count_samples(200))
 
   for section in [near, 20] { survey.cable.set_condition(section, :sound) }
-  _ = survey.bus.recover(edit survey.cable)
-  expect survey.listen(1) == 24 * 8
+  _ = survey.recover()
+  expect survey.count_samples(1) == 24 * 8
 }
 
 test "a recovery doesn't throw away a turning point that works" (

@@ -1,6 +1,7 @@
 // What a damaged frame gives, on a cable of five modules of 8 channels.
 import chainbus { Bus, Cable, Direction, Link, Reading, SectionErrors }
-import /helpers { Replay, identities, sound }
+import /helpers { Replay }
+import ./fixtures { Survey }
 
 const header_size = 17
 const window_size = 29
@@ -8,62 +9,49 @@ const everyone: List<Int> = [1, 2, 3, 4, 5]
 
 fn window_start(position: Int) -> Int { 31 + (position - 1) * window_size }
 
-type Survey { cable: Cable, bus: Bus }
-
-fn Survey.new(burst: Int = 1000) -> Survey {
-  var cable = Cable.new(identities([8; 5]), burst)
-  bus = Bus.discover(edit cable)
-  Survey { cable, bus }
-}
-
-fn Survey.latch(edit self, tick: u64, stalled: Int = 0) {
-  @cable.latch(tick, (position, channel) => {
-    if position == stalled { none } else { sound(tick, position, channel) }
-  })
-}
-
-// Returns the modules that a damaged frame delivered, each of which has to be whole and right.
-fn saved_from(reading: Reading) -> List<Int> {
+// Returns the modules that a damaged frame delivered.
+fn saved_in(reading: Reading) -> List<Int> {
   expect reading.loss == :damaged and reading.reached == 0
-  for index, sample in reading.samples() {
-    position = index / 8 + 1
-    expect sample
-      == if reading.has(position) { sound(reading.tick, position, index % 8) } else { none }
-  }
-
   everyone.filter(position => reading.has(position))
+}
+
+// Collects a tick from a damaged reply that's played back, and returns the modules that are
+// delivered.
+fn Survey.saved_from(edit self, take link: Replay, tick: u64) -> List<Int> {
+  reading = @bus.collect(edit link, tick)
+  @check_reading(reading, tick)
+  saved_in(reading)
 }
 
 // Collects a tick in a frame that has one bit flipped, and returns the modules that are delivered.
 fn Survey.flip(edit self, tick: u64, section: Int, direction: Direction, bit: Int) -> List<Int> {
   @cable.set_condition(section, :glitch(direction, bit))
-  saved_from(@bus.collect(edit @cable, tick))
+  saved_in(@collect(tick))
 }
 
 test "a window that's damaged on its way home costs its own module alone" {
-  var survey = Survey.new()
+  var survey = Survey.new([8; 5])
   survey.latch(1)
   expect survey.flip(1, 2, :returning, 8 * window_start(3) + 100) == [1, 2, 4, 5]
-  expect survey.bus.inspect(edit survey.cable).errors
-    == [SectionErrors { section: 2, outbound: 0, returning: 1 }]
+  expect survey.inspect().errors == [SectionErrors { section: 2, outbound: 0, returning: 1 }]
 }
 
 test "damage on the way out only costs a window that has been written" {
-  var survey = Survey.new()
+  var survey = Survey.new([8; 5])
   (section, saved) = each((3, everyone), (4, everyone.filter(position => position != 3)))
   survey.latch(1)
   expect survey.flip(1, section, :outbound, 8 * window_start(3) + 100) == saved
 }
 
 test "a header that's damaged into asking for an old tick doesn't bring old samples" {
-  var survey = Survey.new()
+  var survey = Survey.new([8; 5])
   survey.latch(6)
   survey.latch(7, stalled: 4)
   expect survey.flip(7, 3, :outbound, 8 * 9) == [1, 2]
 }
 
 test "every flipped bit costs just what it should, and never fills in a stalled module" {
-  var survey = Survey.new(each(7, 1000))
+  var survey = Survey.new([8; 5], burst: each(7, 1000))
   stalled = each(0, 4)
   section = each(1..=5)
   direction = each(Direction.all)
@@ -83,7 +71,7 @@ test "every flipped bit costs just what it should, and never fills in a stalled 
 }
 
 test "modules behind the turning point stay absent, even if damage sends a frame past it" {
-  var survey = Survey.new()
+  var survey = Survey.new([8; 5])
   survey.bus.turn_at(2)
   survey.latch(1)
 
@@ -92,21 +80,21 @@ test "modules behind the turning point stay absent, even if damage sends a frame
 }
 
 test "a reply that's cut short gives the windows that are ahead of the cut" {
-  var survey = Survey.new()
+  var survey = Survey.new([8; 5])
   survey.latch(1)
   survey.cable.set_condition(2, :breaking(survey.bus.frame_size() + window_start(4) + 14))
-  expect saved_from(survey.bus.collect(edit survey.cable, 1)) == [1, 2, 3]
-  report = survey.bus.inspect(edit survey.cable)
+  expect saved_in(survey.collect(1)) == [1, 2, 3]
+  report = survey.inspect()
   expect report.last_reachable?.position == 1 and report.fault == :broken(2)
 }
 
 test "that holds wherever it's cut, but for the last four bytes that a module relays" {
-  var survey = Survey.new()
+  var survey = Survey.new([8; 5])
   (section, rewritten) = each((1, 0), (2, 4), (5, 4))
   for crossed in 5..survey.bus.frame_size() {
     survey.latch(u64(crossed))
     survey.cable.set_condition(section, :breaking(survey.bus.frame_size() + crossed))
-    saved = saved_from(survey.bus.collect(edit survey.cable, u64(crossed)))
+    saved = saved_in(survey.collect(u64(crossed)))
     for position in everyone {
       end = window_start(position + 1)
       if end <= crossed - rewritten { expect saved.has(position) }
@@ -135,33 +123,33 @@ fn Survey.reply_to(edit self, tick: u64) -> Replay {
 }
 
 test "any damage to a reply costs just the windows that it changed" (changes: List<(u8, u8)>) {
-  var survey = Survey.new()
+  var survey = Survey.new([8; 5])
   written = survey.reply_to(1).bytes
   var link = Replay { bytes: written }
   for (at, byte) in changes { link.bytes[at % written.size] = byte }
   if link.bytes == written { return }
-  expect saved_from(survey.bus.collect(edit link, 1)) == everyone.filter(position => {
+  expect survey.saved_from(link, 1) == everyone.filter(position => {
     (start, end) = (window_start(position), window_start(position + 1))
     link.bytes[start..end] == written[start..end]
   })
 }
 
 test "a window that has slipped into another's place isn't credited to that module" {
-  var survey = Survey.new(), link = survey.reply_to(1)
+  var survey = Survey.new([8; 5]), link = survey.reply_to(1)
   link.bytes.remove_range(window_start(2), window_start(3))
-  expect saved_from(survey.bus.collect(edit link, 1)) == [1]
+  expect survey.saved_from(link, 1) == [1]
 }
 
 test "a late reply gives nothing, even if damage makes its header the right one" {
-  var survey = Survey.new(), late = survey.reply_to(6)
+  var survey = Survey.new([8; 5]), late = survey.reply_to(6)
   tick = each(u64(7), 6 + (1 << 32), 6 + (1 << 63))
   if each(false, true) { late.bytes.store_le64(9, tick) } else { late.bytes[20] ^= 1 }
-  expect saved_from(survey.bus.collect(edit late, tick)).is_empty()
+  expect survey.saved_from(late, tick).is_empty()
 }
 
 test "a damaged reply to another layout gives nothing, though its windows are in the same places" {
-  var survey = Survey.new(), late = survey.reply_to(6)
-  survey.cable.replace(5, chainbus.Identity { serial: 9, channels: 8 })
+  var survey = Survey.new([8; 5]), late = survey.reply_to(6)
+  survey.plug(5, 9)
   survey.bus = Bus.discover(edit survey.cable)
   if each(false, true) {
     late.bytes[..header_size].copy_from(survey.reply_to(6).bytes[..header_size])
@@ -169,5 +157,5 @@ test "a damaged reply to another layout gives nothing, though its windows are in
     late.bytes[20] ^= 1
   }
 
-  expect saved_from(survey.bus.collect(edit late, 6)).is_empty()
+  expect survey.saved_from(late, 6).is_empty()
 }

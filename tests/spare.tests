@@ -1,55 +1,25 @@
 // Taking in a spare, on a cable of five modules of 8 channels.
-import chainbus {
-  Bus, Cable, Channels, Condition, Direction, Identity, NotAccepted, Report, SectionErrors, Station,
-}
-import /helpers { CountingCable, identities, sound }
+import chainbus { Bus, Cable, Condition, Direction, Identity, NotAccepted, SectionErrors, Station }
+import /helpers { CountingCable }
+import ./fixtures { Survey, identities, signal }
 
 const originals: List<Int> = [101, 102, 103, 104, 105]
 
-type Survey { cable: Cable, bus: Bus }
-
-fn Survey.new() -> Survey {
-  var cable = Cable.new(identities([8; 5]))
-  bus = Bus.discover(edit cable)
-  Survey { cable, bus }
-}
-
-fn Survey.plug(edit self, position: Int, serial: u32, channels: Channels = 8) {
-  @cable.replace(position, Identity { serial, channels })
-}
-
-fn Survey.accept(edit self, position: Int) { @bus.accept(edit @cable, position) }
-
-fn Survey.inspect(edit self) -> Report { @bus.inspect(edit @cable) }
-
-fn Survey.recover(edit self) -> Report { @bus.recover(edit @cable) }
-
-fn Survey.serials(self) -> List<Int> { @bus.modules().map(module => Int(module.serial)) }
-
-fn Survey.latch(edit self, tick: u64) {
-  @cable.latch(tick, (position, channel) => sound(tick, position, channel))
-}
-
-// Collects a tick, and returns the modules that are absent. All the others have to be exact.
-fn Survey.collect(edit self, tick: u64) -> List<Int> {
-  reading = @bus.collect(edit @cable, tick)
-  absent = reading.absent().map(position => Int(position))
-  expect @bus.frame_size() == 180
-  expect reading.samples() == List.filled_by(40, index => {
-    position = index / 8 + 1
-    if absent.has(position) { none } else { some(sound(tick, position, index % 8)) }
-  })
-
-  absent
+// Collects a tick that's already latched, and returns the modules that are absent. No spare changes
+// the size of a frame or of a reading.
+fn Survey.absent_from(edit self, tick: u64) -> List<Int> {
+  reading = @collect(tick)
+  expect @bus.frame_size() == 180 and reading.samples().size == 40
+  reading.absent().map(position => Int(position))
 }
 
 fn Survey.absent_at(edit self, tick: u64) -> List<Int> {
   @latch(tick)
-  @collect(tick)
+  @absent_from(tick)
 }
 
 test "a spare is absent until it's accepted, and is then treated as if it had been discovered" {
-  var survey = Survey.new()
+  var survey = Survey.new([8; 5])
   survey.plug(3, 900)
   expect survey.recover().fault == :changed(3) and survey.serials() == originals
   expect survey.absent_at(1) == [3]
@@ -69,15 +39,15 @@ test "a spare is absent until it's accepted, and is then treated as if it had be
 }
 
 test "what was latched before a spare was accepted is delivered, the spare's too" {
-  var survey = Survey.new()
+  var survey = Survey.new([8; 5])
   survey.plug(3, 900)
   survey.latch(7)
   survey.accept(3)
-  expect survey.collect(7) == []
+  expect survey.absent_from(7) == []
 }
 
 test "the modules behind a break keep their windows, and the break is still named" {
-  var survey = Survey.new()
+  var survey = Survey.new([8; 5])
   survey.cable.set_condition(5, :broken)
   survey.plug(2, 900)
   survey.accept(2)
@@ -88,7 +58,7 @@ test "the modules behind a break keep their windows, and the break is still name
 }
 
 test "a spare that can't be reached isn't accepted until it can be" {
-  var survey = Survey.new()
+  var survey = Survey.new([8; 5])
   section = each(1, 3, 4)
   survey.cable.set_condition(section, each(Condition.broken, :silent, :noisy(20)))
   survey.plug(4, 900)
@@ -98,11 +68,11 @@ test "a spare that can't be reached isn't accepted until it can be" {
   survey.cable.set_condition(section, :sound)
   expect survey.inspect().fault == :changed(4)
   survey.accept(4)
-  expect survey.serials() == [101, 102, 103, 900, 105] and survey.collect(1) == []
+  expect survey.serials() == [101, 102, 103, 900, 105] and survey.absent_from(1) == []
 }
 
 test "errors from before a spare was accepted are in the next report" {
-  var survey = Survey.new()
+  var survey = Survey.new([8; 5])
   survey.cable.set_condition(2, :glitch(:returning, 200))
   _ = survey.absent_at(1)
   survey.plug(4, 900)
@@ -111,7 +81,7 @@ test "errors from before a spare was accepted are in the next report" {
 }
 
 test "accepting one spare doesn't accept another" {
-  var survey = Survey.new()
+  var survey = Survey.new([8; 5])
   survey.plug(2, 900)
   survey.plug(4, 901)
   survey.accept(2)
@@ -119,7 +89,7 @@ test "accepting one spare doesn't accept another" {
 }
 
 test "a spare behind the turning point is accepted, and the turning point stays" {
-  var survey = Survey.new()
+  var survey = Survey.new([8; 5])
   survey.bus.turn_at(2)
   survey.plug(4, 900)
   survey.accept(4)
@@ -129,7 +99,7 @@ test "a spare behind the turning point is accepted, and the turning point stays"
 }
 
 test "accepting the listed module only gives it its window back, if it has lost it" {
-  var survey = Survey.new()
+  var survey = Survey.new([8; 5])
   has_restarted = each(false, true)
   if has_restarted { survey.plug(3, 103) }
   survey.latch(1)
@@ -138,17 +108,17 @@ test "accepting the listed module only gives it its window back, if it has lost 
   survey.bus.accept(edit link, 3)
   survey.cable = link.cable
   expect link.frames == if has_restarted { 2 } else { 1 }
-  expect survey.serials() == originals and survey.collect(1) == []
+  expect survey.serials() == originals and survey.absent_from(1) == []
 }
 
 test "a spare with more or fewer channels is refused" {
-  var survey = Survey.new()
+  var survey = Survey.new([8; 5])
   spare = Identity { serial: each(u32(900), 103), channels: each(1, 7, 9, 16) }
   survey.cable.replace(3, spare)
   survey.latch(1)
   expect survey.accept(3) fails :wrong_channels(Station { position: 3, identity: spare }, 8)
   expect survey.bus.modules() == identities([8; 5]) and survey.inspect().fault == :changed(3)
-  expect survey.collect(1) == [3]
+  expect survey.absent_from(1) == [3]
 }
 
 test "a refusal says why" {
@@ -168,27 +138,27 @@ test "a refusal says why" {
 }
 
 test "a spare whose replies are lost isn't listed, or taken for the module that is" {
-  var survey = Survey.new()
+  var survey = Survey.new([8; 5])
   survey.plug(3, 900)
   survey.latch(1)
   survey.cable.set_condition(each(1, 2, 3), :breaking(each(70..140)))
   expect survey.accept(3) fails :not_assigned(3)
   for section in 1..=3 { survey.cable.set_condition(section, :sound) }
-  expect survey.serials() == originals and survey.collect(1) == [3]
+  expect survey.serials() == originals and survey.absent_from(1) == [3]
   expect survey.recover().fault == :changed(3) and survey.absent_at(2) == [3]
   survey.accept(3)
   expect survey.absent_at(3) == []
 }
 
 test "a bus that didn't accept a spare doesn't take it for the module that it replaced" {
-  var survey = Survey.new(), other = Bus.discover(edit survey.cable)
+  var survey = Survey.new([8; 5]), other = Bus.discover(edit survey.cable)
   survey.plug(3, 900)
   other.accept(edit survey.cable, 3)
   expect survey.absent_at(1) == [3] and survey.inspect().fault == :changed(3)
 }
 
 test "a replaced module that's discovered again by another bus isn't taken for the spare" {
-  var survey = Survey.new()
+  var survey = Survey.new([8; 5])
   survey.plug(3, 900)
   survey.accept(3)
   survey.plug(3, 103)
@@ -197,16 +167,16 @@ test "a replaced module that's discovered again by another bus isn't taken for t
 }
 
 test "a reading from before a spare was accepted keeps its samples" {
-  var survey = Survey.new()
+  var survey = Survey.new([8; 5])
   survey.latch(1)
   reading = survey.bus.collect(edit survey.cable, 1)
   survey.plug(3, 900)
   survey.accept(3)
-  expect reading.get(3, 0) == sound(1, 3, 0)
+  expect reading.get(3, 0) == signal(1, 3, 0)
 }
 
 test "two modules that have been swapped are accepted one at a time" {
-  var survey = Survey.new()
+  var survey = Survey.new([8; 5])
   survey.plug(2, 104)
   survey.plug(4, 102)
   survey.accept(2)
@@ -218,14 +188,14 @@ test "two modules that have been swapped are accepted one at a time" {
 test "no flipped bit stops a spare from being accepted, or uses up latched samples" {
   direction = each(Direction.all)
   for bit in 0..2 * 8 * 35 {
-    var survey = Survey.new()
+    var survey = Survey.new([8; 5])
     survey.plug(3, 900)
 
     // Discovery sent six probes, so one flipped bit can make the next ask for tick 7.
     survey.latch(7)
     survey.cable.set_condition(1, :glitch(direction, bit))
     survey.accept(3)
-    expect survey.collect(7) == []
+    expect survey.absent_from(7) == []
   }
 }
 
@@ -248,13 +218,13 @@ test "a position past the end of the list is refused, even if a report calls it 
   cable.set_condition(4, :sound)
   expect bus.inspect(edit cable).fault == :changed(4)
 
-  cable.latch(7, (position, channel) => sound(7, position, channel))
+  cable.latch(7, (position, channel) => signal(7, position, channel))
   for position in [4, 6, 65_535, Int.max_value()] {
     expect bus.accept(edit cable, position) fails :not_listed(position)
   }
 
   expect bus.modules() == identities([8; 3]) and bus.reach == 3
   expect bus.collect(edit cable, 7).samples()
-    == List.filled_by(24, index => some(sound(7, index / 8 + 1, index % 8)))
+    == List.filled_by(24, index => some(signal(7, index / 8 + 1, index % 8)))
   expect Bus.discover(edit cable).modules() == identities([8; 5])
 }

@@ -88,7 +88,7 @@ fn identity(position: Place) -> Identity {
 }
 
 // No two hydrophones ever hear the same thing, and none hears the same thing twice.
-fn sound(moment: Int, position: Int, channel: Int) -> Sample {
+fn unique_sample(moment: Int, position: Int, channel: Int) -> Sample {
   Sample(moment * -1000 + position * 20 + channel)
 }
 
@@ -246,7 +246,7 @@ fn Voyage.collect(edit self, stalled: Place?, risk: Risk) {
   @moment += 1
   moment = @moment
   @cable.latch(@tick, (position, channel) => {
-    if stalled == position { none } else { sound(moment, position, channel) }
+    if stalled == position { none } else { unique_sample(moment, position, channel) }
   })
 
   reading = @bus.collect(edit @cable, @tick)
@@ -260,7 +260,7 @@ fn Voyage.collect(edit self, stalled: Place?, risk: Risk) {
     is_heard = stalled != position and (@model.delivers(position, met) else reading.has(position))
     if not is_heard { absent.push(position) }
     for channel in 0..module.channels {
-      samples.push(if is_heard { sound(moment, position, channel) } else { none })
+      samples.push(if is_heard { unique_sample(moment, position, channel) } else { none })
     }
   }
 
