@@ -1,45 +1,14 @@
 // Inspects and recovers a cable of 480 modules of 8 channels that has several faults at once. This
 // tries a few seeds of each case, and slow/every_seed.stet tries the rest.
-import chainbus { Bus, Cable, Condition, Identity, Report, Sample }
+import chainbus { Bus, Report }
+import /tests/fixtures { Survey }
 
 const module_count = 480
 const ticks = 500
 
-type Survey { cable: Cable, bus: Bus, seed: Int, tick: u64 = 0 }
+fn new_survey(seed: Int) -> Survey { Survey.new([8; module_count], u64(seed)) }
 
-fn Survey.new(seed: Int) -> Survey {
-  modules =
-    List.filled_by(module_count, index => Identity { serial: u32(101 + index), channels: 8 })
-  var cable = Cable.new(modules, seed: u64(seed))
-  bus = Bus.discover(edit cable)
-  Survey { cable, bus, seed }
-}
-
-fn Survey.set(edit self, sections: [Int], condition: Condition) {
-  for section in sections { @cable.set_condition(section, condition) }
-}
-
-fn Survey.inspect(edit self) -> Report { @bus.inspect(edit @cable) }
-
-fn Survey.recover(edit self) -> Report { @bus.recover(edit @cable) }
-
-// Returns the mean number of samples a tick.
-fn Survey.listen(edit self) -> F64 {
-  var delivered = 0
-  for _ in 0..ticks {
-    @tick += 1
-    @cable.latch(@tick, (position, channel) => Sample(position * 8 + channel))
-    delivered += @bus.collect(edit @cable, @tick).samples().count(sample => sample is not none)
-  }
-
-  F64(delivered) / F64(ticks)
-}
-
-fn Survey.check(self, holds: Bool, expected: Str) {
-  if holds { return }
-  Console.print("with seed {@seed}, expected {expected}; the reach is {@bus.reach}")
-  panic("a case failed")
-}
+fn samples_a_tick(edit survey: Survey) -> F64 { F64(survey.count_samples(ticks)) / F64(ticks) }
 
 // Returns every `step`th section, as far as `last`.
 fn spaced(step: Int, last: Int) -> List<Int> {
@@ -47,18 +16,18 @@ fn spaced(step: Int, last: Int) -> List<Int> {
 }
 
 pub fn heavy_noise_behind_light(seed: Int) {
-  var survey = Survey.new(seed)
+  var survey = new_survey(seed)
   survey.set([10], :noisy(100_000))
   survey.set([470], :noisy(70))
   _ = survey.recover()
   survey.check(survey.bus.reach == 469, "frames to be turned at module 469")
   if seed == 5 {
-    survey.check(survey.listen() > 3600.0, "over 3,600 samples a tick")
+    survey.check(samples_a_tick(edit survey) > 3600.0, "over 3,600 samples a tick")
   }
 }
 
 fn heavy_noise_amid_light(seed: Int) {
-  var survey = Survey.new(seed)
+  var survey = new_survey(seed)
   survey.set(spaced(1, module_count), :noisy(10_000_000))
   survey.set([470], :noisy(70))
   _ = survey.recover()
@@ -66,26 +35,26 @@ fn heavy_noise_amid_light(seed: Int) {
 }
 
 // Checks that a report names none but these sections.
-fn Survey.check_names(self, report: Report, faulty: [Int]) {
+fn check_names(survey: Survey, report: Report, faulty: [Int]) {
   is_right = match report.fault {
     some(:silent(section)) => faulty.has(section)
     some(_) => false
     none => true
   }
 
-  @check(is_right, "no fault on a sound section, but {report}")
+  survey.check(is_right, "no fault on a sound section, but {report}")
   if report.given_up_for_noise is some(section) {
-    @check(faulty.has(section), "no sound section to be given up, but {report}")
+    survey.check(faulty.has(section), "no sound section to be given up, but {report}")
   }
 }
 
 pub fn many_noisy_connectors(seed: Int) {
   noisy = spaced(10, 200)
-  var survey = Survey.new(seed)
+  var survey = new_survey(seed)
   survey.set(noisy, :noisy(4000))
   var inspected = copy survey, recovered = copy survey
-  inspected.check_names(inspected.inspect(), noisy)
-  recovered.check_names(recovered.recover(), noisy)
+  check_names(survey, inspected.inspect(), noisy)
+  check_names(survey, recovered.recover(), noisy)
   _ = Bus.discover(edit survey.cable) catch failure {
     survey.check(failure is :silent(section) and noisy.has(section), "a noisy one, but {failure}")
   }
@@ -93,29 +62,29 @@ pub fn many_noisy_connectors(seed: Int) {
 
 pub fn silence_behind_noisy_connectors(seed: Int) {
   noisy = spaced(5, 100)
-  var survey = Survey.new(seed)
+  var survey = new_survey(seed)
   survey.set(noisy, :noisy(5000))
   survey.set([400], :silent)
   report = survey.inspect()
   survey.check(report.fault is not none, "a fault")
-  survey.check_names(report, noisy + [400])
+  check_names(survey, report, noisy + [400])
 }
 
 pub fn heavy_noise_behind_heavy(seed: Int) {
-  var survey = Survey.new(seed)
+  var survey = new_survey(seed)
   survey.set([4], :noisy(330))
   survey.set([400], :noisy(20))
   report = survey.recover()
-  survey.check_names(report, [4, 400])
+  check_names(survey, report, [4, 400])
   if seed == 2 {
     survey.check(report.given_up_for_noise == 400, "section 400 to be given up")
-    survey.check(survey.listen() > 800.0, "over 800 samples a tick")
+    survey.check(samples_a_tick(edit survey) > 800.0, "over 800 samples a tick")
   }
 }
 
 // Returns a survey whose section 400 is silent, and whose frames are turned ahead of it.
 fn turned_at_silence() -> Survey {
-  var survey = Survey.new(0)
+  var survey = new_survey(0)
   survey.set([400], :silent)
   _ = survey.recover()
   survey.check(survey.bus.reach == 399, "frames to be turned at module 399")
@@ -125,20 +94,24 @@ fn turned_at_silence() -> Survey {
 fn heavy_noise_ahead_of_silence(section: Int) {
   var survey = turned_at_silence()
   survey.set([section], :noisy(250))
-  survey.check_names(survey.recover(), [section, 400])
+  report = survey.recover()
+  check_names(survey, report, [section, 400])
   survey.check(survey.bus.reach == 399, "frames still to be turned at module 399")
-  survey.check(survey.listen() > 400.0, "over 400 samples a tick")
+  survey.check(samples_a_tick(edit survey) > 400.0, "over 400 samples a tick")
 
   survey.set([section, 400], :sound)
   _ = survey.recover()
-  survey.check(survey.listen() == 3840.0, "every sample after the repair")
+  survey.check(samples_a_tick(edit survey) == 3840.0, "every sample after the repair")
 }
 
 fn silence_ahead_of_silence() {
   var survey = turned_at_silence()
   survey.set([4], :silent)
   survey.check(survey.recover().fault == :silent(4), "section 4 to be called silent")
-  survey.check(survey.bus.reach == 3 and survey.listen() == 24.0, "the samples of three modules")
+  survey.check(
+    survey.bus.reach == 3 and samples_a_tick(edit survey) == 24.0,
+    "the samples of three modules",
+  )
 }
 
 fn main() {

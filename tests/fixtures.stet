@@ -1,6 +1,6 @@
 // A simulated cable with a bus on it, for the tests and for the scripts in test/. A script can't
 // import a .tests file, so this is ordinary code, and it panics where a test would `expect`.
-import chainbus { Burst, Bus, Cable, Channels, Identity, Reading, Report, Sample }
+import chainbus { Burst, Bus, Cable, Channels, Condition, Identity, Reading, Report, Sample }
 
 // The module at position n has the serial number 100 + n.
 pub fn identities(shape: [Channels]) -> List<Identity> {
@@ -30,6 +30,10 @@ pub fn Survey.of(modules: [Identity], seed: u64 = 0, burst: Burst = 16_384) -> S
   var cable = Cable.new(modules, burst, seed)
   bus = Bus.discover(edit cable)
   Survey { cable, bus, seed }
+}
+
+pub fn Survey.set(edit self, sections: [Int], condition: Condition) {
+  for section in sections { @cable.set_condition(section, condition) }
 }
 
 // Puts in a module that has just been powered up.
