@@ -1,6 +1,6 @@
 import crc
-import ./helpers { FailingCable, Replay, Shape, five_modules }
-import ./tests/fixtures { identities, signal }
+import ./helpers { FailingCable, Replay, Shape, five_modules, five_widths }
+import ./tests/fixtures { Survey, identities, signal }
 
 test "discovery finds the order, whatever the serial numbers are" (modules: [Identity; 5]) {
   var cable = Cable.new(modules)
@@ -27,14 +27,15 @@ test "discovery fails if a module is lost before it has its window" {
 }
 
 test "a discovery that fails halfway leaves the old bus with gaps, and no wrong samples" {
-  var cable = five_modules(), bus = Bus.discover(edit cable)
-  cable.replace(1, Identity { serial: 9, channels: 16 })
-  var link = FailingCable { cable, fails_after: 6, section: 4, condition: :broken }
+  var survey = Survey.new(five_widths)
+  survey.cable.replace(1, Identity { serial: 9, channels: 16 })
+  var link = FailingCable { cable: survey.cable, fails_after: 6, section: 4, condition: :broken }
   expect Bus.discover(edit link) fails :not_assigned(4)
-  link.cable.set_condition(4, :sound)
-  expect bus.listen(edit link.cable, 1).absent() == [1, 2, 3]
-  expect bus.recover(edit link.cable).fault == :changed(1)
-  expect bus.listen(edit link.cable, 2).absent() == [1]
+  survey.cable = link.cable
+  survey.cable.set_condition(4, :sound)
+  expect survey.listen(1).absent() == [1, 2, 3]
+  expect survey.recover().fault == :changed(1)
+  expect survey.listen(2).absent() == [1]
 }
 
 test "an assignment isn't acknowledged by a stranger, or by its module from the wrong place" {
@@ -78,48 +79,29 @@ test "the last module of the longest chain is accepted" {
   expect bus.modules()[65_533].serial == 65_534
 }
 
-// Latches and collects a tick, and checks every sample that's said to be present.
-fn Bus.listen(edit self, edit cable: Cable, tick: u64, stalled: Int = 0) -> Reading {
-  cable.latch(tick, (position, channel) => {
-    if position == stalled { none } else { signal(tick, position, channel) }
-  })
-
-  reading = @collect(edit cable, tick)
-  var expected = List<Sample?>()
-  for index, identity in @modules() {
-    for channel in 0..identity.channels {
-      expected.push(if reading.has(index + 1) { signal(tick, index + 1, channel) } else { none })
-      expect reading.get(index + 1, channel) == expected[expected.size - 1]
-    }
-  }
-
-  expect reading.samples() == expected and reading.tick == tick
-  reading
-}
-
 test "every module's samples come back" (shape: Shape, tick: u64) {
-  var cable = Cable.new(identities(shape), each(1, 1000)), bus = Bus.discover(edit cable)
-  reading = bus.listen(edit cable, tick)
+  var survey = Survey.new(shape, burst: each(1, 1000))
+  reading = survey.listen(tick)
   expect reading.absent().is_empty() and reading.reached == shape.size and reading.loss is none
   expect reading.get(1, shape[0]) is none and reading.get(shape.size + 1, 0) is none
 }
 
 test "modules beyond a break are absent, and come back when it's mended" {
-  var cable = five_modules(), bus = Bus.discover(edit cable)
-  _ = bus.listen(edit cable, 1)
-  cable.set_condition(4, :broken)
-  reading = bus.listen(edit cable, 2)
+  var survey = Survey.new(five_widths)
+  _ = survey.listen(1)
+  survey.cable.set_condition(4, :broken)
+  reading = survey.listen(2)
   expect reading.absent() == [4, 5] and reading.reached == 3
-  cable.set_condition(4, :sound)
-  expect bus.listen(edit cable, 3).absent().is_empty()
+  survey.cable.set_condition(4, :sound)
+  expect survey.listen(3).absent().is_empty()
 }
 
 test "a module that comes back doesn't offer what it latched while it was cut off" {
-  var cable = five_modules(), bus = Bus.discover(edit cable)
-  cable.set_condition(4, :broken)
-  _ = bus.listen(edit cable, 1)
-  cable.set_condition(4, :sound)
-  expect bus.listen(edit cable, 2, stalled: 5).absent() == [5]
+  var survey = Survey.new(five_widths)
+  survey.cable.set_condition(4, :broken)
+  _ = survey.listen(1)
+  survey.cable.set_condition(4, :sound)
+  expect survey.listen(2, stalled: 5).absent() == [5]
 }
 
 test "a sample of zero isn't an absent one" {
@@ -129,45 +111,45 @@ test "a sample of zero isn't an absent one" {
 }
 
 test "a frame that brings no window home has no samples" {
-  var cable = five_modules(), bus = Bus.discover(edit cable)
-  _ = bus.listen(edit cable, 1)
+  var survey = Survey.new(five_widths)
+  _ = survey.listen(1)
   (condition, loss) =
     each((Condition.silent, Loss.no_reply), (Condition.breaking(140), Loss.damaged))
-  cable.set_condition(3, condition)
-  reading = bus.listen(edit cable, 2)
+  survey.cable.set_condition(3, condition)
+  reading = survey.listen(2)
   expect reading.absent() == [1, 2, 3, 4, 5] and reading.loss == loss and reading.reached == 0
 }
 
 test "a late reply isn't taken for the next tick's" {
-  var cable = five_modules(), bus = Bus.discover(edit cable), late = Replay { bytes: [] }
-  cable.latch(1, (position, channel) => signal(1, position, channel))
-  header = Header { reach: 5, layout: bus.layout.id, command: :collect(1) }
-  cable.exchange(frame.blank(header, bus.layout.body_size()), edit late.bytes)
-  expect bus.collect(edit late, 1).absent().is_empty()
-  reading = bus.collect(edit late, 2)
+  var survey = Survey.new(five_widths), late = Replay { bytes: [] }
+  survey.latch(1)
+  header = Header { reach: 5, layout: survey.bus.layout.id, command: :collect(1) }
+  survey.cable.exchange(frame.blank(header, survey.bus.layout.body_size()), edit late.bytes)
+  expect survey.bus.collect(edit late, 1).absent().is_empty()
+  reading = survey.bus.collect(edit late, 2)
   expect reading.loss == :stray and reading.absent().size == 5
 }
 
 test "a module that has been replaced, or belongs to another layout, is absent" {
-  var cable = five_modules(), bus = Bus.discover(edit cable)
-  cable.replace(4, Identity { serial: 9, channels: 16 })
-  expect bus.listen(edit cable, 1).absent() == [4]
-  _ = Bus.discover(edit cable, up_to: 2)
-  expect bus.listen(edit cable, 2).absent() == [1, 2, 4]
+  var survey = Survey.new(five_widths)
+  survey.cable.replace(4, Identity { serial: 9, channels: 16 })
+  expect survey.listen(1).absent() == [4]
+  _ = Bus.discover(edit survey.cable, up_to: 2)
+  expect survey.listen(2).absent() == [1, 2, 4]
 }
 
 test "a stranger that has been given a module's window isn't taken for that module" {
-  var cable = five_modules(), bus = Bus.discover(edit cable)
+  var survey = Survey.new(five_widths)
   stranger = Identity { serial: 9, channels: 3 }
-  cable.replace(3, stranger)
+  survey.cable.replace(3, stranger)
   offer = Header {
     reach: 3,
-    layout: bus.layout.id,
-    command: :restore(stranger, bus.layout.start(3)),
+    layout: survey.bus.layout.id,
+    command: :restore(stranger, survey.bus.layout.start(3)),
   }
 
-  expect bus.controller.ask(edit cable, offer)?.status.identity == stranger
-  expect bus.listen(edit cable, 1).absent() == [3]
+  expect survey.bus.controller.ask(edit survey.cable, offer)?.status.identity == stranger
+  expect survey.listen(1).absent() == [3]
 }
 
 test "a sound cable has no fault" {
@@ -178,11 +160,11 @@ test "a sound cable has no fault" {
 
 test "wherever the break is, the report names the module just ahead of it" {
   modules = identities(List.filled_by(40, index => Channels(1 + index % 16)))
-  var cable = Cable.new(modules), bus = Bus.discover(edit cable)
+  var survey = Survey.of(modules)
   for section in 1..=40 {
-    cable.set_condition(section, :broken)
-    expect bus.listen(edit cable, u64(section)).absent().size == 41 - section
-    report = bus.inspect(edit cable)
+    survey.cable.set_condition(section, :broken)
+    expect survey.listen(u64(section)).absent().size == 41 - section
+    report = survey.inspect()
     expect report.fault == :broken(section) and report.without_window.is_empty()
     expect report.last_reachable
       == if section == 1 {
@@ -191,36 +173,45 @@ test "wherever the break is, the report names the module just ahead of it" {
         Station { position: section - 1, identity: modules[section - 2] }
       }
 
-    cable.set_condition(section, :sound)
+    survey.cable.set_condition(section, :sound)
   }
 }
 
 test "a break at any byte of a passing frame is named exactly" {
-  var cable = Cable.new(identities([1, 1, 1]), each(1, 1000)), bus = Bus.discover(edit cable)
+  var survey = Survey.new([1, 1, 1], burst: each(1, 1000))
   section = each(1..=3)
-  for after in 0..2 * bus.frame_size() {
-    cable.set_condition(section, :breaking(after))
-    expect bus.listen(edit cable, u64(after)).loss is not none
-    report = bus.inspect(edit cable)
+  for after in 0..2 * survey.bus.frame_size() {
+    survey.cable.set_condition(section, :breaking(after))
+    expect survey.listen(u64(after)).loss is not none
+    report = survey.inspect()
     expect report.fault == :broken(section)
     expect (report.last_reachable?.position else 0) == section - 1
   }
 }
 
 test "a break that cuts a probe's only attempt short is a break, and not a silence" {
-  var cable = five_modules(), bus = Bus.discover(edit cable, attempts: 1)
-  cable.set_condition(3, :breaking(10))
-  expect bus.recover(edit cable).fault == :broken(3)
-  cable.set_condition(3, :sound)
-  expect bus.listen(edit cable, 1).absent().is_empty()
+  var survey = Survey.new(five_widths)
+  survey.bus = Bus.discover(edit survey.cable, attempts: 1)
+  survey.cable.set_condition(3, :breaking(10))
+  expect survey.recover().fault == :broken(3)
+  survey.cable.set_condition(3, :sound)
+  expect survey.listen(1).absent().is_empty()
 }
 
 test "a silence that has passed isn't blamed on a sound section, or on one past the tail" {
-  var cable = five_modules(), bus = Bus.discover(edit cable)
+  var survey = Survey.new(five_widths)
   (fails_after, lasts) = each((3, 64), (5, 64), (4, 110))
-  var link = FailingCable { cable, fails_after, section: 2, condition: :silent, lasts }
-  expect "{bus.recover(edit link)}" == "the last reachable module is 5 (serial 105)"
-  expect bus.listen(edit link.cable, 1).absent().is_empty()
+  var link = FailingCable {
+    cable: survey.cable,
+    fails_after,
+    section: 2,
+    condition: :silent,
+    lasts,
+  }
+
+  expect "{survey.bus.recover(edit link)}" == "the last reachable module is 5 (serial 105)"
+  survey.cable = link.cable
+  expect survey.listen(1).absent().is_empty()
 }
 
 test "a report tells a break, a silence, a restart and a new module apart" {
@@ -244,11 +235,11 @@ test "modules beyond those that were discovered are a change" {
 }
 
 test "a noisy cable damages frames, and never gives a wrong sample" (seed: u64, burst: Burst) {
-  var cable = Cable.new(identities([1, 2, 3, 4, 5]), burst, seed), bus = Bus.discover(edit cable)
-  for section in [2, 5] { cable.set_condition(section, :noisy(4000)) }
+  var survey = Survey.new(five_widths, seed, burst)
+  for section in [2, 5] { survey.cable.set_condition(section, :noisy(4000)) }
   var lost = 0
   for tick in 0..40 {
-    reading = bus.listen(edit cable, u64(tick))
+    reading = survey.listen(u64(tick))
     expect reading.absent().is_empty() or reading.loss == :damaged
     if reading.loss is not none { lost += 1 }
   }
@@ -261,7 +252,7 @@ fn errors_on(section: Int, outbound: u32, returning: u32) -> SectionErrors {
 }
 
 test "any flipped bit damages the frame, and is counted against its own wire alone" {
-  var cable = Cable.new(identities([1, 1, 1])), bus = Bus.discover(edit cable)
+  var survey = Survey.new([1, 1, 1])
   section = each(1..=3)
   direction = each(Direction.all)
   expected = if direction is :outbound {
@@ -270,19 +261,19 @@ test "any flipped bit damages the frame, and is counted against its own wire alo
     errors_on(section, 0, 1)
   }
 
-  for bit in 0..8 * bus.frame_size() {
-    cable.set_condition(section, :glitch(direction, bit))
-    expect bus.listen(edit cable, u64(bit)).loss == :damaged
-    report = bus.inspect(edit cable)
+  for bit in 0..8 * survey.bus.frame_size() {
+    survey.cable.set_condition(section, :glitch(direction, bit))
+    expect survey.listen(u64(bit)).loss == :damaged
+    report = survey.inspect()
     expect report.errors == [expected] and report.fault is none
   }
 }
 
 test "two noisy sections are both located" (seed: u64) {
-  var cable = Cable.new(identities([4, 4, 4, 4, 4, 4]), seed: seed), bus = Bus.discover(edit cable)
-  for section in [2, 5] { cable.set_condition(section, :noisy(8000)) }
-  for tick in 0..60 { _ = bus.listen(edit cable, u64(tick)) }
-  report = bus.inspect(edit cable)
+  var survey = Survey.new([4; 6], seed)
+  for section in [2, 5] { survey.cable.set_condition(section, :noisy(8000)) }
+  for tick in 0..60 { _ = survey.listen(u64(tick)) }
+  report = survey.inspect()
   expect report.errors.map(errors => errors.section) == [2, 5] and report.fault is none
 }
 
@@ -347,43 +338,43 @@ test "noise that spoils half the probes doesn't put a silence on a sound section
 }
 
 test "recovery turns frames around ahead of a silent section, until it's mended" {
-  var cable = five_modules(), bus = Bus.discover(edit cable)
-  cable.set_condition(4, each(Condition.silent, :noisy(20)))
-  expect bus.listen(edit cable, 1).loss is not none
-  expect bus.recover(edit cable).fault == :silent(4)
-  expect bus.listen(edit cable, 2).absent() == [4, 5]
-  cable.set_condition(4, :sound)
-  expect bus.recover(edit cable).fault is none
-  expect bus.listen(edit cable, 3).absent().is_empty()
+  var survey = Survey.new(five_widths)
+  survey.cable.set_condition(4, each(Condition.silent, :noisy(20)))
+  expect survey.listen(1).loss is not none
+  expect survey.recover().fault == :silent(4)
+  expect survey.listen(2).absent() == [4, 5]
+  survey.cable.set_condition(4, :sound)
+  expect survey.recover().fault is none
+  expect survey.listen(3).absent().is_empty()
 }
 
 test "recovery gives a restarted module its window, but not a stranger" {
-  var cable = five_modules(), bus = Bus.discover(edit cable)
-  cable.replace(2, Identity { serial: 102, channels: 2 })
-  cable.replace(4, Identity { serial: 9, channels: 4 })
-  expect bus.listen(edit cable, 1).absent() == [2, 4]
-  expect bus.recover(edit cable).without_window.is_empty()
-  expect bus.listen(edit cable, 2).absent() == [4]
+  var survey = Survey.new(five_widths)
+  survey.cable.replace(2, Identity { serial: 102, channels: 2 })
+  survey.cable.replace(4, Identity { serial: 9, channels: 4 })
+  expect survey.listen(1).absent() == [2, 4]
+  expect survey.recover().without_window.is_empty()
+  expect survey.listen(2).absent() == [4]
 }
 
 test "recovery leaves a restarted module the samples that it has latched since" {
-  var cable = five_modules(), bus = Bus.discover(edit cable)
-  cable.replace(2, bus.modules()[1])
-  cable.latch(1, (position, channel) => signal(1, position, channel))
-  _ = bus.recover(edit cable)
-  reading = bus.collect(edit cable, 1)
+  var survey = Survey.new(five_widths)
+  survey.cable.replace(2, survey.bus.modules()[1])
+  survey.latch(1)
+  _ = survey.recover()
+  reading = survey.collect(1)
   expect reading.absent().is_empty() and reading.get(2, 1) == signal(1, 2, 1)
 }
 
 test "a probe that's damaged into asking for the latched tick doesn't use its samples up" {
-  var cable = five_modules(), bus = Bus.discover(edit cable)
+  var survey = Survey.new(five_widths)
 
   // Discovery sent six probes, so the next is number 7.
   tick = u64(7)
-  cable.latch(tick, (position, channel) => signal(tick, position, channel))
-  cable.set_condition(1, :glitch(:outbound, 8 * 4 + 1))
-  expect bus.recover(edit cable).errors == [errors_on(1, 1, 0)]
-  expect bus.collect(edit cable, tick).absent().is_empty()
+  survey.latch(tick)
+  survey.cable.set_condition(1, :glitch(:outbound, 8 * 4 + 1))
+  expect survey.recover().errors == [errors_on(1, 1, 0)]
+  expect survey.collect(tick).absent().is_empty()
 }
 
 test "recovery says which modules it couldn't give a window" {
@@ -394,18 +385,18 @@ test "recovery says which modules it couldn't give a window" {
 }
 
 test "turning frames around ahead of noise saves the nearer modules" {
-  var cable = five_modules(), bus = Bus.discover(edit cable)
-  cable.set_condition(3, :noisy(300))
-  expect bus.listen(edit cable, 1).loss == :damaged
-  bus.turn_at(2)
-  expect bus.listen(edit cable, 2).absent() == [3, 4, 5]
+  var survey = Survey.new(five_widths)
+  survey.cable.set_condition(3, :noisy(300))
+  expect survey.listen(1).loss == :damaged
+  survey.bus.turn_at(2)
+  expect survey.listen(2).absent() == [3, 4, 5]
 }
 
 test "a vessel that starts again from tick 0 isn't given samples from before" {
-  var cable = five_modules(), bus = Bus.discover(edit cable)
-  cable.latch(0, (_, _) => Sample(-1))
-  bus = Bus.discover(edit cable)
-  expect bus.listen(edit cable, 0, stalled: 3).absent() == [3]
+  var survey = Survey.new(five_widths)
+  survey.cable.latch(0, (_, _) => Sample(-1))
+  survey.bus = Bus.discover(edit survey.cable)
+  expect survey.listen(0, stalled: 3).absent() == [3]
 }
 
 test "a failed discovery says why" {

@@ -8,8 +8,10 @@ import ./tests/fixtures { identities }
 // The channels of each module in a short cable.
 pub type Shape = List<Channels> where 1 <= it.size <= 6
 
-// A cable whose module at position n has n channels.
-pub fn five_modules() -> Cable { Cable.new(identities([1, 2, 3, 4, 5])) }
+// The channels of a cable whose module at position n has n of them.
+pub const five_widths: List<Channels> = [1, 2, 3, 4, 5]
+
+pub fn five_modules() -> Cable { Cable.new(identities(five_widths)) }
 
 // A cable that counts the frames that it's sent.
 pub data CountingCable { cable: Cable, frames: Size = 0 }

@@ -1,8 +1,8 @@
-import ./helpers { FailingCable, five_modules }
+import ./helpers { FailingCable, five_modules, five_widths }
 import ./tests/fixtures { identities }
 import ./section { Condition }
 
-fn five_layout() -> Layout { Layout.new(identities([1, 2, 3, 4, 5])) }
+fn five_layout() -> Layout { Layout.new(identities(five_widths)) }
 
 test "a trial counts its own probes, against the wires that damaged them" {
   var cable = five_modules(), controller = Controller.new(1)
