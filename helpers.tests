@@ -3,6 +3,7 @@ import ./cable { Cable }
 import ./frame { Channels, Position }
 import ./link { Link }
 import ./section { Condition, Direction }
+import ./tally { SectionErrors }
 import ./tests/fixtures { identities }
 
 // The channels of each module in a short cable.
@@ -72,4 +73,8 @@ pub data Replay { bytes: List<u8> }
 pub Replay is Link {
   fn has_carrier(self) -> Bool { true }
   fn exchange(edit self, _request: [u8], edit reply: List<u8>) { reply.extend(@bytes) }
+}
+
+pub fn errors_on(section: Int, outbound: u32, returning: u32) -> SectionErrors {
+  SectionErrors { section, outbound, returning }
 }

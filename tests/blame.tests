@@ -1,9 +1,177 @@
-// A report sends a crew to one section of a cable that's miles long, so whatever has gone wrong, it
-// must never name a sound one.
-import chainbus { Bus, Cable, Condition, Direction, Fault, Report }
+// Which section a report blames for a break, a silence or damaged frames. It sends a crew to one
+// section of a cable that's miles long, so whatever has gone wrong, it must never name a sound one.
+import chainbus { Bus, Cable, Channels, Condition, Direction, Fault, Identity, Report, Station }
 import random
-import /helpers { FailingCable, NoisyWire }
-import ./fixtures { identities }
+import /helpers { FailingCable, NoisyWire, errors_on, five_modules, five_widths }
+import ./fixtures { Survey, identities }
+
+test "a sound cable has no fault" {
+  var survey = Survey.new(five_widths)
+  report = survey.inspect()
+  expect report.fault is none and "{report}" == "the last reachable module is 5 (serial 105)"
+}
+
+test "wherever the break is, the report names the module just ahead of it" {
+  modules = identities(List.filled_by(40, index => Channels(1 + index % 16)))
+  var survey = Survey.of(modules)
+  for section in 1..=40 {
+    survey.cable.set_condition(section, :broken)
+    expect survey.listen(u64(section)).absent().size == 41 - section
+    report = survey.inspect()
+    expect report.fault == :broken(section) and report.without_window.is_empty()
+    expect report.last_reachable
+      == if section == 1 {
+        none
+      } else {
+        Station { position: section - 1, identity: modules[section - 2] }
+      }
+
+    survey.cable.set_condition(section, :sound)
+  }
+}
+
+test "a break at any byte of a passing frame is named exactly" {
+  var survey = Survey.new([1, 1, 1], burst: each(1, 1000))
+  section = each(1..=3)
+  for after in 0..2 * survey.bus.frame_size() {
+    survey.cable.set_condition(section, :breaking(after))
+    expect survey.listen(u64(after)).loss is not none
+    report = survey.inspect()
+    expect report.fault == :broken(section)
+    expect (report.last_reachable?.position else 0) == section - 1
+  }
+}
+
+test "a break that cuts a probe's only attempt short is a break, and not a silence" {
+  var survey = Survey.new(five_widths)
+  survey.bus = Bus.discover(edit survey.cable, attempts: 1)
+  survey.cable.set_condition(3, :breaking(10))
+  expect survey.recover().fault == :broken(3)
+  survey.cable.set_condition(3, :sound)
+  expect survey.listen(1).absent().is_empty()
+}
+
+test "a silence that has passed isn't blamed on a sound section, or on one past the tail" {
+  var survey = Survey.new(five_widths)
+  (fails_after, lasts) = each((3, 64), (5, 64), (4, 110))
+  var link = FailingCable {
+    cable: survey.cable,
+    fails_after,
+    section: 2,
+    condition: :silent,
+    lasts,
+  }
+
+  expect "{survey.bus.recover(edit link)}" == "the last reachable module is 5 (serial 105)"
+  survey.cable = link.cable
+  expect survey.listen(1).absent().is_empty()
+}
+
+test "a report tells a break, a silence, a restart and a new module apart" {
+  var survey = Survey.new(five_widths)
+  survey.cable.set_condition(5, :silent)
+  survey.cable.replace(2, Identity { serial: 102, channels: 2 })
+  expect "{survey.inspect()}"
+    == "the last reachable module is 4 (serial 104); section 5 is silent; module 2 has no window"
+
+  survey.cable.replace(2, Identity { serial: 9, channels: 2 })
+  expect "{survey.inspect()}"
+    == "the last reachable module is 4 (serial 104); the chain has changed at module 2"
+
+  survey.cable.set_condition(1, :broken)
+  expect "{survey.inspect()}" == "no module is reachable; section 1 is broken"
+}
+
+test "modules beyond those that were discovered are a change" {
+  var cable = five_modules(), bus = Bus.discover(edit cable, up_to: 3)
+  expect bus.inspect(edit cable).fault == :changed(4)
+}
+
+test "any flipped bit damages the frame, and is counted against its own wire alone" {
+  var survey = Survey.new([1, 1, 1])
+  section = each(1..=3)
+  direction = each(Direction.all)
+  expected = if direction is :outbound {
+    errors_on(section, 1, 0)
+  } else {
+    errors_on(section, 0, 1)
+  }
+
+  for bit in 0..8 * survey.bus.frame_size() {
+    survey.cable.set_condition(section, :glitch(direction, bit))
+    expect survey.listen(u64(bit)).loss == :damaged
+    report = survey.inspect()
+    expect report.errors == [expected] and report.fault is none
+  }
+}
+
+test "two noisy sections are both located" (seed: u64) {
+  var survey = Survey.new([4; 6], seed)
+  for section in [2, 5] { survey.cable.set_condition(section, :noisy(8000)) }
+  for tick in 0..60 { _ = survey.listen(u64(tick)) }
+  report = survey.inspect()
+  expect report.errors.map(errors => errors.section) == [2, 5] and report.fault is none
+}
+
+test "a section that garbles every frame is found" {
+  var survey = Survey.new(five_widths)
+  survey.cable.set_condition(4, :noisy(20))
+
+  // Each of the two walks loses 64 probes there, and then 64 more as it tries the section again.
+  expect "{survey.inspect()}"
+    == "the last reachable module is 3 (serial 103)"
+      + "; section 4 is silent; section 4 damaged 0 outbound and 256 returning frames"
+}
+
+test "errors are reported once, even if their module is cut off, restarted or replaced" {
+  var survey = Survey.new(five_widths)
+  for count in [u32(3), 1, 2] {
+    for _ in 0..count {
+      survey.cable.set_condition(4, :glitch(:outbound, 200))
+      _ = survey.collect(0)
+    }
+
+    expect survey.inspect().errors == [errors_on(4, count, 0)]
+    for condition in [Condition.broken, :sound] {
+      survey.cable.set_condition(2, condition)
+      expect survey.inspect().errors.is_empty()
+    }
+
+    survey.cable.replace(4, Identity { serial: if count == 3 { 104 } else { 9 }, channels: 4 })
+  }
+}
+
+test "errors from before discovery aren't reported" {
+  var survey = Survey.new(five_widths)
+  survey.cable.set_condition(3, :glitch(:outbound, 200))
+  _ = survey.collect(0)
+  survey.bus = Bus.discover(edit survey.cable)
+  expect survey.inspect().errors.is_empty()
+}
+
+test "heavy noise isn't blamed on a sound section farther down" {
+  var cable = Cable.new(identities(List.filled(30, Channels(1))), seed: each(u64(1), 2, 3))
+  var bus = Bus.discover(edit cable)
+  cable.set_condition(2, :noisy(each(300, 330, 400, 600)))
+  report = bus.inspect(edit cable)
+  expect report.fault is none or report.fault == :silent(2)
+  expect report.errors.map(errors => errors.section) == [2]
+}
+
+test "light noise doesn't hide which section is silent" (seed: u64) {
+  var cable = Cable.new(identities([1, 1, 1, 1, 1]), seed: seed), bus = Bus.discover(edit cable)
+  cable.set_condition(2, :noisy(5000))
+  cable.set_condition(5, :silent)
+  expect bus.inspect(edit cable).fault == :silent(5)
+}
+
+test "noise that spoils half the probes doesn't put a silence on a sound section" {
+  var cable = Cable.new(identities(List.filled(30, Channels(1))), seed: u64(each(0..10)))
+  var bus = Bus.discover(edit cable)
+  cable.set_condition(2, :noisy(800))
+  cable.set_condition(25, :silent)
+  expect bus.inspect(edit cable).fault is some(:silent(2 | 25))
+}
 
 const size = 5
 

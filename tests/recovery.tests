@@ -1,7 +1,58 @@
-// What recovery does about noise. test/noisy_survey.stet does the same at full size.
-import chainbus { Channels, Condition }
-import /helpers { CountingCable }
-import ./fixtures { Survey }
+// How recovery gives windows back and chooses a turning point. test/noisy_survey.stet and
+// test/several_faults.stet try it at full size.
+import chainbus { Channels, Condition, Identity }
+import /helpers { CountingCable, FailingCable, errors_on, five_widths }
+import ./fixtures { Survey, signal }
+
+test "recovery turns frames around ahead of a silent section, until it's mended" {
+  var survey = Survey.new(five_widths)
+  survey.cable.set_condition(4, each(Condition.silent, :noisy(20)))
+  expect survey.listen(1).loss is not none
+  expect survey.recover().fault == :silent(4)
+  expect survey.listen(2).absent() == [4, 5]
+  survey.cable.set_condition(4, :sound)
+  expect survey.recover().fault is none
+  expect survey.listen(3).absent().is_empty()
+}
+
+test "recovery gives a restarted module its window, but not a stranger" {
+  var survey = Survey.new(five_widths)
+  survey.cable.replace(2, Identity { serial: 102, channels: 2 })
+  survey.cable.replace(4, Identity { serial: 9, channels: 4 })
+  expect survey.listen(1).absent() == [2, 4]
+  expect survey.recover().without_window.is_empty()
+  expect survey.listen(2).absent() == [4]
+}
+
+test "recovery leaves a restarted module the samples that it has latched since" {
+  var survey = Survey.new(five_widths)
+  survey.cable.replace(2, survey.bus.modules()[1])
+  survey.latch(1)
+  _ = survey.recover()
+  reading = survey.collect(1)
+  expect reading.absent().is_empty() and reading.get(2, 1) == signal(1, 2, 1)
+}
+
+test "a probe that's damaged into asking for the latched tick doesn't use its samples up" {
+  var survey = Survey.new(five_widths)
+
+  // Discovery sent six probes, so the next is number 7.
+  tick = u64(7)
+  survey.latch(tick)
+  survey.cable.set_condition(1, :glitch(:outbound, 8 * 4 + 1))
+  expect survey.recover().errors == [errors_on(1, 1, 0)]
+  expect survey.collect(tick).absent().is_empty()
+}
+
+test "recovery says which modules it couldn't give a window" {
+  var survey = Survey.new(five_widths)
+  for position in [2, 4] {
+    survey.cable.replace(position, survey.bus.modules()[position - 1])
+  }
+
+  var link = FailingCable { cable: survey.cable, fails_after: 6, section: 3, condition: :broken }
+  expect survey.bus.recover(edit link).without_window == [4]
+}
 
 test "a noisy section is given up until it's repaired, and a break behind it is still named" {
   var survey = Survey.new([8; 40], u64(each(0..5)))
