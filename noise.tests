@@ -17,7 +17,7 @@ test "noise is given up just where that clearly pays" {
   expect section_to_give_up(cable(480, [(480, 10_000)])) is none
 }
 
-test "of two noisy sections, it's the one that saves more" {
+test "of two noisy sections, the one that saves more is given up" {
   expect section_to_give_up(cable(480, [(301, 600), (401, 600)])) == 301
   expect section_to_give_up(cable(480, [(41, 600), (401, 600)])) == 401
   expect section_to_give_up(cable(480, [(400, 50_000), (401, 600)])) == 401
@@ -30,7 +30,7 @@ test "the lead-in is never given up, and nor is a cable that has nothing to save
   expect section_to_give_up([]) is none
 }
 
-test "it's hydrophones that count, and only those that would be heard" {
+test "a turning point is weighed by hydrophones, and only by those that would be heard" {
   var stages = cable(3, [(2, 600)])
   expect section_to_give_up(stages) is none
   if each(false, true) { stages[0].channels = 16 } else { stages[2].channels = none }

@@ -3,9 +3,9 @@
 import /test/several_faults
 
 fn main() {
-  for seed in 0..100 { several_faults.heavy_noise_behind_light(seed) }
+  for seed in 0..100 { _ = several_faults.heavy_noise_behind_light(seed) }
   for seed in 0..50 { several_faults.many_noisy_connectors(seed) }
   for seed in 0..20 { several_faults.silence_behind_noisy_connectors(seed) }
-  for seed in 0..50 { several_faults.heavy_noise_behind_heavy(seed) }
+  for seed in 0..50 { _ = several_faults.heavy_noise_behind_heavy(seed) }
   Console.print("every seed passed")
 }

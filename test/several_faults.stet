@@ -15,15 +15,19 @@ fn spaced(step: Int, last: Int) -> List<Int> {
   List.filled_by(last / step, index => (index + 1) * step)
 }
 
-pub fn heavy_noise_behind_light(seed: Int) {
+// Returns the survey once it has recovered.
+pub fn heavy_noise_behind_light(seed: Int) -> Survey {
   var survey = new_survey(seed)
   survey.set([10], :noisy(100_000))
   survey.set([470], :noisy(70))
   _ = survey.recover()
   survey.check(survey.bus.reach == 469, "frames to be turned at module 469")
-  if seed == 5 {
-    survey.check(samples_a_tick(edit survey) > 3600.0, "over 3,600 samples a tick")
-  }
+  survey
+}
+
+fn samples_flow_through_light_noise() {
+  var survey = heavy_noise_behind_light(5)
+  survey.check(samples_a_tick(edit survey) > 3600.0, "over 3,600 samples a tick")
 }
 
 fn heavy_noise_amid_light(seed: Int) {
@@ -70,16 +74,20 @@ pub fn silence_behind_noisy_connectors(seed: Int) {
   check_names(survey, report, noisy + [400])
 }
 
-pub fn heavy_noise_behind_heavy(seed: Int) {
+// Returns the survey once it has recovered, and that recovery's report.
+pub fn heavy_noise_behind_heavy(seed: Int) -> (Survey, Report) {
   var survey = new_survey(seed)
   survey.set([4], :noisy(330))
   survey.set([400], :noisy(20))
   report = survey.recover()
   check_names(survey, report, [4, 400])
-  if seed == 2 {
-    survey.check(report.given_up_for_noise == 400, "section 400 to be given up")
-    survey.check(samples_a_tick(edit survey) > 800.0, "over 800 samples a tick")
-  }
+  (survey, report)
+}
+
+fn samples_flow_through_heavy_noise() {
+  var (survey, report) = heavy_noise_behind_heavy(2)
+  survey.check(report.given_up_for_noise == 400, "section 400 to be given up")
+  survey.check(samples_a_tick(edit survey) > 800.0, "over 800 samples a tick")
 }
 
 // Returns a survey whose section 400 is silent, and whose frames are turned ahead of it.
@@ -115,11 +123,12 @@ fn silence_ahead_of_silence() {
 }
 
 fn main() {
-  for seed in [5, 28] { heavy_noise_behind_light(seed) }
+  samples_flow_through_light_noise()
+  _ = heavy_noise_behind_light(28)
   for seed in [1, 15, 37, 80, 86] { heavy_noise_amid_light(seed) }
   many_noisy_connectors(2)
   for seed in 0..3 { silence_behind_noisy_connectors(seed) }
-  heavy_noise_behind_heavy(2)
+  samples_flow_through_heavy_noise()
   for section in [1, 4] { heavy_noise_ahead_of_silence(section) }
   silence_ahead_of_silence()
 }

@@ -211,7 +211,7 @@ test "a fault that comes and goes is put down to its own section or to none" (
   check_outage(section, condition, first % 8, lasts, attempts)
 }
 
-test "that holds for every start and length of a short outage" {
+test "a short outage is put down to its own section or to none, at every start and length" {
   section = each(1..=size)
   condition = each(Condition.silent, :noisy(20), :broken, :breaking(10), :breaking(50))
   for attempts in 1..=3 {
@@ -250,7 +250,7 @@ test "with two faults, a silence is put down to one of them" (
   check_two_faults(section, noise(near_level), section + 1 + gap % 8, at_far, seed)
 }
 
-test "that holds at every level of noise" {
+test "with two faults, a silence is put down to one of them at every level of noise" {
   at_far = each(Condition.silent, :noisy(20), :noisy(300))
   for level in 0..2000 by 20 {
     check_two_faults(2, noise(u16(level)), long_size, at_far, u64(level))
@@ -317,7 +317,7 @@ test "however many sections are noisy, only a faulty one is called silent" (
   check_many_faults(2 + step % 4, 50 + level % 500, at_far, seed)
 }
 
-test "that holds at every level of shared noise" {
+test "only a faulty section is called silent, at every level of noise that many sections share" {
   at_far = each(Condition.sound, :silent)
   for spacing in 100..500 by 10 { check_many_faults(2, spacing, at_far, u64(spacing)) }
 }

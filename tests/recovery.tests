@@ -202,7 +202,7 @@ test "frames are never sent into noise that no window gets through" (
   check_ruinous_noise(2 + section % 5, spacing, 1 + light % 6, seed)
 }
 
-test "that holds at every level of such noise" {
+test "a section that no window gets through is given up, at every level of such noise" {
   section = each(3, 6)
   for spacing in 2..=115 { check_ruinous_noise(section, spacing, 1, u64(spacing)) }
 }
@@ -243,7 +243,7 @@ test "whatever the faults are, only a noisy section is given up" (troubles: Trou
   _ = give_up_among(troubles, seed)
 }
 
-test "that holds at every level of noise that lets a few probes through" {
+test "only a noisy section is given up, at every level of noise that lets a few probes through" {
   (near, far_level) = (each(Place(1), 3), each(u16(20), 400))
   for level in 280..350 by 5 {
     _ = give_up_among([(near, :noise(u16(level))), (14, :noise(far_level))], u64(level))
@@ -293,13 +293,13 @@ test "a recovery doesn't throw away a turning point that works" (
   check_second_recovery(1 + near % 4, 150 + level % 500, at_far, seed)
 }
 
-test "that holds behind a lead-in that damages every probe, but not every window" {
+test "a turning point is kept behind a lead-in that damages every probe, but not every window" {
   check_second_recovery(1, each(130, 140, 151), each(Condition.silent, :noisy(20)), 8)
 }
 
 // Around 290, one probe in a few thousand gets through, so a module may be heard once and not
 // again.
-test "that holds if a module is only heard by luck" {
+test "a turning point that works is kept if a module is only heard by luck" {
   near = each(1, 2)
   for seed in 0..40 {
     check_second_recovery(near, 284 + seed % 8, :silent, u64(seed))

@@ -88,7 +88,7 @@ test "a reply that's cut short gives the windows that are ahead of the cut" {
   expect report.last_reachable?.position == 1 and report.fault == :broken(2)
 }
 
-test "that holds wherever it's cut, but for the last four bytes that a module relays" {
+test "wherever a reply is cut, it gives the windows ahead, but for the last four bytes relayed" {
   var survey = Survey.new([8; 5])
   (section, rewritten) = each((1, 0), (2, 4), (5, 4))
   for crossed in 5..survey.bus.frame_size() {

@@ -349,7 +349,7 @@ test "the bus agrees with the model" (steps: List<Step>, is_bytewise: Bool) {
   for step in steps { voyage.run(step) }
 }
 
-test "it does so through glitches, noise and breaks in mid-frame" (
+test "the bus agrees with the model through glitches, noise and breaks in mid-frame" (
   events: List<Event>,
   is_bytewise: Bool,
   seed: u64,
