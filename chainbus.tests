@@ -21,6 +21,19 @@ test "discovery stops at a break, and refuses a silent section unless it's told 
   expect Bus.discover(edit cable) fails :no_modules
 }
 
+test "a break during discovery can pass for the tail, until it's mended" {
+  var cable = Cable.new(identities([8; 5]))
+
+  // The probes for modules 3 and 4 each cross it twice, with 35 bytes.
+  cable.set_condition(3, :breaking(140))
+  var bus = Bus.discover(edit cable)
+  expect bus.modules() == identities([8; 2])
+  expect "{bus.inspect(edit cable)}" == "the last reachable module is 2 (serial 102)"
+  cable.set_condition(3, :sound)
+  expect bus.inspect(edit cable).fault == :changed(3)
+  expect Bus.discover(edit cable).modules() == identities([8; 5])
+}
+
 test "discovery fails if a module is lost before it has its window" {
   condition = each(Condition.broken, :silent)
   var link = FailingCable { cable: five_modules(), fails_after: 6, section: 4, condition }
@@ -109,6 +122,24 @@ test "a sample of zero isn't an absent one" {
   var cable = Cable.new(identities([1, 1])), bus = Bus.discover(edit cable)
   cable.latch(0, (position, _) => if position == 1 { Sample(0) } else { none })
   expect bus.collect(edit cable, 0).samples() == [0, none]
+}
+
+test "the extreme serials, samples and tick come back, and only once" {
+  var survey = Survey.of([
+    Identity { serial: 0, channels: 1 },
+    Identity { serial: 4_294_967_295, channels: 16 },
+    Identity { serial: 0, channels: 1 },
+  ])
+  expect survey.bus.frame_size() == 104
+
+  tick: u64 = 18_446_744_073_709_551_615
+  survey.cable.latch(tick, (position, _) => Sample([-8_388_608, 8_388_607, -1][position - 1]))
+  samples = survey.bus.collect(edit survey.cable, tick).samples()
+  expect samples.size == 18 and samples[0] == -8_388_608 and samples[17] == -1
+  expect samples[1..17].all(sample => sample == 8_388_607)
+
+  again = survey.collect(tick)
+  expect again.reached == 3 and again.loss is none and again.absent() == [1, 2, 3]
 }
 
 test "a frame that brings no window home has no samples" {

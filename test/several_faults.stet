@@ -64,14 +64,30 @@ pub fn many_noisy_connectors(seed: Int) {
   }
 }
 
-pub fn silence_behind_noisy_connectors(seed: Int) {
+// Returns a survey whose section 400 is silent, behind twenty noisy ones, and all those sections.
+fn silence_behind_noise(seed: Int) -> (Survey, List<Int>) {
   noisy = spaced(5, 100)
   var survey = new_survey(seed)
   survey.set(noisy, :noisy(5000))
   survey.set([400], :silent)
+  (survey, noisy + [400])
+}
+
+pub fn silence_behind_noisy_connectors(seed: Int) {
+  var (survey, faulty) = silence_behind_noise(seed)
   report = survey.inspect()
   survey.check(report.fault is not none, "a fault")
-  check_names(survey, report, noisy + [400])
+  check_names(survey, report, faulty)
+}
+
+fn samples_flow_through_noisy_connectors() {
+  var (survey, faulty) = silence_behind_noise(0)
+  report = survey.recover()
+  check_names(survey, report, faulty)
+  survey.check(report.fault is not none, "a fault")
+  survey.check(report.given_up_for_noise is none, "nothing to be given up, but {report}")
+  survey.check(survey.bus.reach == 399, "frames to be turned at module 399")
+  survey.check(samples_a_tick(edit survey) > 600.0, "over 600 samples a tick")
 }
 
 // Returns the survey once it has recovered, and that recovery's report.
@@ -128,6 +144,7 @@ fn main() {
   for seed in [1, 15, 37, 80, 86] { heavy_noise_amid_light(seed) }
   many_noisy_connectors(2)
   for seed in 0..3 { silence_behind_noisy_connectors(seed) }
+  samples_flow_through_noisy_connectors()
   samples_flow_through_heavy_noise()
   for section in [1, 4] { heavy_noise_ahead_of_silence(section) }
   silence_ahead_of_silence()

@@ -170,6 +170,31 @@ test "a recovery that meets no damage sends a probe for each module, and one mor
   expect not survey.bus.recover(edit link).errors.is_empty() and link.frames == 6
 }
 
+test "the errors that measuring meets are in the next report, and only in that one" {
+  var survey = Survey.new([8; 5])
+  survey.cable.set_condition(4, :noisy(600))
+  expect survey.recover().given_up_for_noise == 4
+  survey.cable.set_condition(4, :sound)
+  expect survey.inspect().errors is [errors]
+    and errors.section == 4
+    and errors.outbound > 300
+    and errors.returning > 300
+  expect survey.inspect().errors.is_empty()
+}
+
+test "a break while noise is measured isn't in that recovery's report, but is in the next" {
+  var survey = Survey.new([8; 12])
+  survey.cable.set_condition(10, :noisy(600))
+  survey.cable.set_condition(4, :breaking(35_000))
+  recovered = survey.recover()
+  expect recovered.last_reachable?.position == 12
+  expect recovered.fault is none and recovered.given_up_for_noise is none
+
+  next = survey.inspect()
+  expect next.last_reachable?.position == 3 and next.fault == :broken(4)
+  expect survey.count_samples(10) == 10 * 24
+}
+
 test "measuring noise uses up no latched samples, whatever their tick" {
   var survey = Survey.new([8; 5])
   tick = u64(each(0..40))

@@ -1,6 +1,6 @@
-// Taking in a spare, on a cable of five modules of 8 channels.
-import chainbus { Bus, Cable, Condition, Direction, Identity, NotAccepted, SectionErrors, Station }
-import /helpers { CountingCable }
+// Taking in a spare, mostly on a cable of five modules of 8 channels.
+import chainbus { Bus, Cable, Condition, Direction, Identity, NotAccepted, Station }
+import /helpers { CountingCable, errors_on }
 import ./fixtures { Survey, identities, signal }
 
 const originals: List<Int> = [101, 102, 103, 104, 105]
@@ -77,7 +77,42 @@ test "errors from before a spare was accepted are in the next report" {
   _ = survey.absent_at(1)
   survey.plug(4, 900)
   survey.accept(4)
-  expect survey.inspect().errors == [SectionErrors { section: 2, outbound: 0, returning: 1 }]
+  expect survey.inspect().errors == [errors_on(2, 0, 1)]
+}
+
+test "replacing a module loses the errors that it had counted, and no others" {
+  var survey = Survey.new([8; 5])
+  direction = each(Direction.all)
+  survey.cable.set_condition(3, :glitch(direction, 200))
+  expect survey.listen(1).loss == :damaged
+  survey.plug(3, 900)
+  survey.accept(3)
+  expect survey.inspect().errors == if direction is :outbound { [] } else { [errors_on(3, 0, 1)] }
+}
+
+test "frames are turned ahead of a silence that's hidden by a spare's change" {
+  var survey = Survey.new([8; 5])
+  survey.cable.set_condition(4, :silent)
+  survey.plug(2, 900)
+  expect survey.recover().fault == :changed(2) and survey.bus.reach == 3
+  expect survey.count_samples(10) == 10 * 16
+  survey.accept(2)
+  expect survey.inspect().fault == :silent(4) and survey.count_samples(10) == 10 * 24
+}
+
+test "a spare can't be accepted behind noise that's called silence, though frames go past it" {
+  var survey = Survey.new([8; 40])
+  survey.cable.set_condition(3, :noisy(250))
+  survey.plug(10, 900)
+  survey.plug(11, 111)
+  expect survey.recover().fault == :silent(3) and survey.bus.reach == 40
+  expect survey.accept(10) fails :unreachable(10)
+
+  survey.cable.set_condition(3, :sound)
+  expect survey.count_samples(10) == 10 * 304
+  survey.accept(10)
+  _ = survey.recover()
+  expect survey.count_samples(10) == 10 * 320
 }
 
 test "accepting one spare doesn't accept another" {
