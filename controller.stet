@@ -142,6 +142,8 @@ pub fn Controller.repeat(
   next: fn(take Reply) -> Next,
 ) -> Int {
   require times >= 0
+  claim if header.command is :probe(_) { @assignments == old @assignments }
+  claim every sent in @assignments { sent == header or (old @assignments).has(sent) }
 
   for sent in 0..times {
     if not link.has_carrier() { return sent }
@@ -159,9 +161,11 @@ pub fn Controller.insist(
   tries: Attempts,
 ) -> Heard? {
   claim if header.command is :probe(_) { @assignments == old @assignments }
+  claim every sent in @assignments { sent == header or (old @assignments).has(sent) }
 
   var first: Answer? = none, failures = 0
   _ = @repeat(edit link, header, tries, reply => {
+    // On a clean chain, the first try is answered.
     invariant if (old link).clean_chain() is not none and header.reach >= 1 { failures == 0 }
 
     if take reply is :answered(answer) {

@@ -31,7 +31,7 @@ pub fn measure(
 
   // The counters are read from far to near, and then from near to far, so that they don't count the
   // probes that read the others.
-  var before = List<Status>(), after = List<Status>(), failed_reads = List<Size>()
+  var before = List<Status>(), after = List<Status>(), failed_reads = List<Int>()
   for position in reverse 1..=reach {
     (status, _) = try read_status(edit controller, edit link, layout, position)
     before.push(status)
@@ -84,7 +84,7 @@ fn read_status(
   edit link: any Link,
   layout: Layout,
   position: Position,
-) -> (Status, Size)? {
+) -> (Status, Int)? {
   probe = controller.next_probe(layout.id, position)
   heard = try controller.insist(edit link, probe, reading_tries)
   if heard.answer.reached == position { (heard.answer.status, heard.failures) } else { none }

@@ -33,16 +33,15 @@ pub fn choose(
     2 <= section and result.reach == section - 1
   }
 
-  // 1. Frames turn ahead of the section that's reported as silent, or else go to the tail. That
-  // stands unless a frame has come back damaged.
-  as_reported = TurningPoint { reach: reach_after(walk, layout.modules.size) }
-  if not controller.has_seen_damage { return as_reported }
+  // 1. Frames turn ahead of a section that the walk found silent, or else go to the tail. That
+  //    stands unless a frame has come back damaged.
+  first_choice = TurningPoint { reach: reach_after(walk, layout.modules.size) }
+  if not controller.has_seen_damage { return first_choice }
 
   // 2. The noise is measured. The first choice stands if the cable fails meanwhile, or if no
-  //    section
-  // is shown to be noisy, as when the trouble has passed.
-  measured = measure(edit controller, edit link, layout, walk) else return as_reported
-  if not measured.stages.any(stage => stage.is_shown_to_be_noisy()) { return as_reported }
+  //    section is shown to be noisy, as when the trouble has passed.
+  measured = measure(edit controller, edit link, layout, walk) else return first_choice
+  if not measured.stages.any(stage => stage.is_shown_to_be_noisy()) { return first_choice }
 
   // 3. Frames turn ahead of a noisy section if that delivers clearly more.
   if noise.section_to_give_up(measured.stages) is some(section) {

@@ -85,6 +85,7 @@ pub fn Walk.carry_on(
 ) -> Walk {
   require up_to <= frame.max_reach
   claim controller.assignments == old controller.assignments
+  claim if result.ends_in_silence { result.statuses.size < up_to }
 
   if not @ends_in_silence { return self }
   var statuses = take @statuses
