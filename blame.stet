@@ -40,7 +40,7 @@ pub fn worst_section(
 
   unheard = passed.size + 1
   var worst = Suspect { section: unheard, answers_ahead: 0 }
-  var most_lost = 0, behind = Poll { answers: 0, latest: none }
+  var most_lost = 0, behind = Poll {}
   for section in reverse 2..unheard + 1 {
     ahead = controller.poll(edit link, layout_id, section - 1)
     lost = ahead.answers - behind.answers

@@ -23,11 +23,8 @@ pub type Reply = answered(Answer) | lost(Loss, List<u8>)
 // Whether a frame that's being repeated is to be sent again.
 pub type Next = again | stop
 
-// The first answer to a frame, and how many times the frame was sent in vain before that.
-pub data Heard { answer: Answer, failures: Int }
-
-// How many of a probe's attempts were answered, and the last of those answers.
-pub data Poll { answers: Int, latest: Answer? } where answers >= 0
+// How many times a frame was sent, how many of those were answered, and the last of the answers.
+pub data Poll { sent: Int = 0, answers: Int = 0, latest: Answer? = none } where 0 <= answers <= sent
 
 pub type Controller {
   pub readonly attempts: Attempts,
@@ -132,52 +129,70 @@ fn match_reply(request: [u8], take reply: List<u8>) -> Reply {
   :answered(Answer { reached, status, bytes: reply })
 }
 
-// Sends a frame that has no windows this many times, and hands each reply to `next`, which may stop
-// it. It also stops if the carrier goes. Returns how many times the frame was sent.
+// Sends a frame that has no windows this many times, and shows each reply to `next`, which may stop
+// it. It also stops if the carrier goes.
 pub fn Controller.repeat(
   edit self,
   edit link: any Link,
   header: Header,
-  times: Int,
-  next: fn(take Reply) -> Next,
-) -> Int {
-  require times >= 0
-  claim if header.command is :probe(_) { @assignments == old @assignments }
-  claim every sent in @assignments { sent == header or (old @assignments).has(sent) }
-
-  for sent in 0..times {
-    if not link.has_carrier() { return sent }
-    if next(@send(edit link, header, 0)) is :stop { return sent + 1 }
+  times: Attempts,
+  next: fn(Reply) -> Next,
+) -> Poll {
+  claim result.sent <= times
+  claim if result.latest is some(answer) { is_answer_to(header, 0, answer) }
+  claim if (old link).clean_chain() is not none and header.reach >= 1 {
+    @has_seen_damage == old @has_seen_damage
   }
 
-  times
+  claim if header.command is :probe(_) { @assignments == old @assignments }
+  claim every given in @assignments { given == header or (old @assignments).has(given) }
+  claim if (old link).clean_chain() is some(chain) {
+    link.clean_chain() == chain
+      and if header.reach >= 1 {
+        match result.latest {
+          some(answer) =>
+            result.answers == result.sent and is_answer_from(chain, header.reach, answer)
+          none => chain.is_empty()
+        }
+      }
+  }
+
+  var answers = 0, latest: Answer? = none
+  for sent in 0..times {
+    // Whichever answer is kept is an answer to this frame.
+    invariant answers <= sent and if latest is some(answer) { is_answer_to(header, 0, answer) }
+
+    // On a clean chain, every frame so far has been answered.
+    invariant if (old link).clean_chain() is some(chain) {
+      link.clean_chain() == chain
+        and if header.reach >= 1 {
+          match latest {
+            some(answer) => answers == sent and is_answer_from(chain, header.reach, answer)
+            none => sent == 0
+          }
+        }
+    }
+
+    if not link.has_carrier() { return Poll { sent, answers, latest } }
+    reply = @send(edit link, header, 0)
+    is_last = next(reply) is :stop
+    if take reply is :answered(answer) {
+      answers += 1
+      latest = answer
+    }
+
+    if is_last { return Poll { sent: sent + 1, answers, latest } }
+  }
+
+  Poll { sent: times, answers, latest }
 }
 
 // Repeats a frame until it's answered, the carrier goes or the tries run out.
-pub fn Controller.insist(
-  edit self,
-  edit link: any Link,
-  header: Header,
-  tries: Attempts,
-) -> Heard? {
+pub fn Controller.insist(edit self, edit link: any Link, header: Header, tries: Attempts) -> Poll {
   claim if header.command is :probe(_) { @assignments == old @assignments }
   claim every sent in @assignments { sent == header or (old @assignments).has(sent) }
 
-  var first: Answer? = none, failures = 0
-  _ = @repeat(edit link, header, tries, reply => {
-    // On a clean chain, the first try is answered.
-    invariant if (old link).clean_chain() is not none and header.reach >= 1 { failures == 0 }
-
-    if take reply is :answered(answer) {
-      first = answer
-      return :stop
-    }
-
-    failures += 1
-    :again
-  })
-
-  Heard { answer: try first, failures }
+  @repeat(edit link, header, tries, reply => if reply is :answered(_) { :stop } else { :again })
 }
 
 // Insists on a frame for the usual number of attempts.
@@ -199,8 +214,7 @@ pub fn Controller.ask(edit self, edit link: any Link, header: Header) -> Answer?
       }
   }
 
-  heard = try @insist(edit link, header, @attempts)
-  heard.answer
+  @insist(edit link, header, @attempts).latest
 }
 
 // Uses all of the attempts on one probe, unless the carrier goes, to see how many get through.
@@ -217,28 +231,7 @@ pub fn Controller.poll(edit self, edit link: any Link, layout_id: u32, reach: Si
   }
 
   probe = @next_probe(layout_id, reach)
-  var answers = 0, latest: Answer? = none
-  spec var sent = 0
-  _ = @repeat(edit link, probe, @attempts, reply => {
-    // On a clean chain, every attempt so far has been answered.
-    invariant answers <= sent
-      and if (old link).clean_chain() is some(chain) {
-        match latest {
-          some(answer) => answers == sent and is_answer_from(chain, reach, answer)
-          none => sent == 0
-        }
-      }
-
-    spec sent += 1
-    if take reply is :answered(answer) {
-      answers += 1
-      latest = answer
-    }
-
-    :again
-  })
-
-  Poll { answers, latest }
+  @repeat(edit link, probe, @attempts, _ => :again)
 }
 
 pub fn Controller.next_probe(edit self, layout_id: u32, reach: Size) -> Header {

@@ -42,11 +42,11 @@ test "a good checksum isn't enough to make a reply believed" {
 
 test "a frame is repeated until it's been sent enough, it's told to stop or the carrier goes" {
   var controller = Controller.new(1), cable = five_modules()
-  expect controller.repeat(edit cable, header, 7, _ => :again) == 7
-  expect controller.repeat(edit cable, header, 7, _ => :stop) == 1
+  expect controller.repeat(edit cable, header, 7, _ => :again).sent == 7
+  expect controller.repeat(edit cable, header, 7, _ => :stop).sent == 1
 
   // The lead-in breaks during the third frame.
   cable.set_condition(1, :breaking(2 * 70 + 10))
-  expect controller.repeat(edit cable, header, 7, _ => :again) == 3
-  expect controller.repeat(edit cable, header, 7, _ => :again) == 0
+  expect controller.repeat(edit cable, header, 7, _ => :again).sent == 3
+  expect controller.repeat(edit cable, header, 7, _ => :again).sent == 0
 }

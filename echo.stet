@@ -41,10 +41,10 @@ pub fn send_run(
   probe = controller.next_probe(layout.id, reach)
   header = probe.encode()
   var hops = List<u16>(), unanswered = 0
-  sent = controller.repeat(edit link, probe, size, reply => {
-    bytes = match take reply {
-      :answered(answer) => answer.bytes
-      :lost(_, returned) => returned
+  poll = controller.repeat(edit link, probe, size, reply => {
+    bytes = match reply {
+      :answered(answer) => answer.bytes[..]
+      :lost(_, returned) => returned[..]
     }
 
     if bytes.is_empty() { unanswered += 1 }
@@ -52,9 +52,9 @@ pub fn send_run(
     if unanswered > size / 2 { :stop } else { :again }
   })
 
-  if sent < size { return none }
+  if poll.sent < size { return none }
   turned_at: Size = hops.sorted().get(hops.size / 2) else reach
-  Run { reach, sent, echoes: hops.size, turned_at }
+  Run { reach, sent: size, echoes: hops.size, turned_at }
 }
 
 // Returns runs from this one to the tail, or to the module ahead of a silence, nearest first. It

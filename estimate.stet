@@ -87,8 +87,6 @@ fn share_out(start: Run, stretches: [Stretch], modules: [Identity]) -> List<Stag
 
   var stages = List<Stage>(), fewest = start.echoes
   for stretch in stretches {
-    invariant start.reach + stages.size <= modules.size
-
     // Echoes only rise by chance, so a fall is taken from the fewest so far.
     (from, end) = (start.reach + stages.size, stretch.end)
     odds = if end.echoes < fewest { F64(end.echoes) / F64(fewest) } else { 1.0 }

@@ -39,7 +39,7 @@ pub fn measure(
 
   var tally = Tally.new(before.reversed(), controller.return_errors)
   probe = controller.next_probe(layout.id, reach)
-  if controller.repeat(edit link, probe, trial_size, _ => :again) < trial_size { return none }
+  if controller.repeat(edit link, probe, trial_size, _ => :again).sent < trial_size { return none }
 
   lead_in_errors = controller.return_errors
   for position in 1..=reach {
@@ -86,6 +86,7 @@ fn read_status(
   position: Position,
 ) -> (Status, Int)? {
   probe = controller.next_probe(layout.id, position)
-  heard = try controller.insist(edit link, probe, reading_tries)
-  if heard.answer.reached == position { (heard.answer.status, heard.failures) } else { none }
+  poll = controller.insist(edit link, probe, reading_tries)
+  answer = try poll.latest
+  if answer.reached == position { (answer.status, poll.sent - 1) } else { none }
 }

@@ -91,11 +91,11 @@ pub fn Walk.carry_on(
   var statuses = take @statuses
   for position in statuses.size + 1..=up_to {
     probe = controller.next_probe(layout_id, position)
-    heard = controller.insist(edit link, probe, hearing_tries)
+    answer = controller.insist(edit link, probe, hearing_tries).latest
       else return Walk { statuses, ends_in_silence: true }
 
-    if heard.answer.reached != position { break }
-    statuses.push(heard.answer.status)
+    if answer.reached != position { break }
+    statuses.push(answer.status)
   }
 
   Walk { statuses, ends_in_silence: false }
