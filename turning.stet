@@ -33,6 +33,13 @@ pub fn choose(
     2 <= section and result.reach == section - 1
   }
 
+  // If no frame has been damaged, it sends nothing, and only a silence keeps frames from the tail.
+  claim if not old controller.has_seen_damage {
+    identical(link, old link)
+      and result.given_up_for_noise is none
+      and (walk.ends_in_silence or result.reach == layout.modules.size)
+  }
+
   // 1. Frames turn ahead of a section that the walk found silent, or else go to the tail. That
   //    stands unless a frame has come back damaged.
   first_choice = TurningPoint { reach: reach_after(walk, layout.modules.size) }
